@@ -1,0 +1,10 @@
+test "a code has one spelling" {
+  expect Code.read("aria-14") is some(code) and "{code}" == "ARIA-14"
+  expect Code.read(each("", "aria 14", "aria-14 ", "a/b", "é", "a".repeat(65))) is none
+}
+
+test "a serial number has exactly one run of digits" {
+  expect Serial.read("sn-0042b") is some(serial) and "{serial}" == "SN-0042B"
+  expect Serial.read(each("7", "7A", "A7", "9".repeat(32))) is not none
+  expect Serial.read(each("", "SN", "X1-0042", "1.5", "SN 1", "9".repeat(33))) is none
+}
