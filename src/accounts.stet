@@ -1,12 +1,16 @@
-// Signing up, logging in and leaving.
+// Signing up, logging in, leaving, and appointing staff.
+import error
+import json { Json }
 import server/account
-import server/http { Anyone, NoLimit, Request, Response, SignedIn }
+import server/http { Anyone, NoLimit, Request, Response, SignedIn, Staff }
 import server/members
 import server/verbs { Verbs }
+import ./access { Role }
 import ./state { database }
 
 pub fn add_routes(edit router: http.Router<Text>) {
   router.write("POST /logout", log_out)
+  router.write("PUT /members/:name/role", appoint)
 
   // These hash a password, so they get a longer time limit.
   router.with(members.slow, group => {
@@ -33,4 +37,19 @@ fn log_out(caller: SignedIn<Text>, request: Request) -> Response {
 fn leave(caller: SignedIn<Text>, request: Request) -> Response {
   password = account.password_if_sent(request)
   members.delete_account(request, caller, password, database, password_grace: 600s)
+}
+
+data Appointment is Json { role: Role }
+
+fn appoint(caller: Staff<Text>, request: Request, name: Str, wanted: Appointment) -> Response {
+  database.write(request, caller, (_, tx) => {
+    access.permit(tx.role, :appoint)
+
+    // An admin can't dismiss another, so one who was appointed by mistake would stay for good.
+    error.check(wanted.role is not :admin, "An admin is added only in the server's settings.")
+    member = error.found(tx.members.by_name(name))
+    members.set_role(edit tx, member.id, wanted.role.rank, members.as_staff(caller), database)
+    tx.withhold_stored_responses(member.id)
+    http.empty(204)
+  })
 }

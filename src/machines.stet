@@ -3,6 +3,7 @@ import error
 import json { Json }
 import server/http { Created, Reply, Request, Response, Staff }
 import server/verbs { Verbs }
+import ./access
 import ./labels { Code, Serial }
 import ./state { database, Machine }
 
@@ -13,7 +14,8 @@ data MachineResponse is Json { serial: Serial, model: Code }
 data NewMachine is Json { serial: Serial, model: Code }
 
 fn register(caller: Staff<Text>, request: Request, new: NewMachine) -> Response {
-  database.write(request, caller, (state, _) => {
+  database.write(request, caller, (state, tx) => {
+    access.permit(tx.role, :keep_register)
     if state.machines.has(new.serial) {
       fail error.conflict("That serial number is already registered.", code: "serial_taken")
     }

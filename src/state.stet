@@ -1,6 +1,7 @@
 // The stored data, and the rules that every change to it follows.
 import server/saved_state { Tx }
 import server/store
+import ./access { Role }
 import ./labels { Code, Serial }
 
 pub data Machine { model: Code }
@@ -19,5 +20,9 @@ pub State is saved_state.Stored {
 
     machines_stay = machines.all_changes(before.machines, (_, _, machine) => machine is not none)
     tx.guard_rule("a machine is never removed", machines_stay)
+
+    by_registrar =
+      machines.all_changes(before.machines, (_, _, _) => tx.role == Role.registrar.rank)
+    tx.guard_rule("only a registrar changes a machine", by_registrar)
   }
 }

@@ -1,0 +1,27 @@
+// Who may do what. Handlers ask here, and don't test the caller themselves.
+import error
+
+// Each role has one job, and a higher rank doesn't include the lower ones. Ranks are saved with the
+// accounts, so they mustn't be renumbered.
+pub table Role | rank: Int {
+  customer     | 0
+  shop         | 1
+  engineer     | 2
+  registrar    | 3
+  admin        | 4
+}
+
+pub type Action = appoint | keep_register
+
+table may(role: Role, action: Action) -> Bool {
+  :admin     | :appoint       => true
+  :registrar | :keep_register => true
+  _          | _              => false
+}
+
+// Fails with 403 unless a member of this rank may take the action.
+pub fn permit(rank: Int, action: Action) {
+  if not Role.all.any(role => role.rank == rank and may(role, action)) {
+    fail error.forbidden("Your role doesn't allow that.", code: "not_allowed")
+  }
+}
