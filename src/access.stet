@@ -1,5 +1,8 @@
 // Who may do what. Handlers ask here, and don't test the caller themselves.
 import error
+import server/http { SignedIn }
+import ./labels { Serial }
+import ./state { Machine, State }
 
 // Each role has one job, and a higher rank doesn't include the lower ones. Ranks are saved with the
 // accounts, so they mustn't be renumbered.
@@ -24,4 +27,13 @@ pub fn permit(rank: Int, action: Action) {
   if not Role.all.any(role => role.rank == rank and may(role, action)) {
     fail error.forbidden("Your role doesn't allow that.", code: "not_allowed")
   }
+}
+
+// Returns a machine to its owner or to staff. Any other customer gets 404, as if it didn't exist.
+pub fn machine(state: State, caller: SignedIn<Text>, serial: Serial) -> Machine {
+  claim if succeeds { caller.role > 0 or result.owner == some(caller.id) }
+
+  found = error.found(state.machines.get(serial))
+  if caller.role < Role.shop.rank and found.owner != some(caller.id) { fail error.not_found() }
+  found
 }

@@ -1,0 +1,40 @@
+// Tests of the whole server, which find each route by themselves.
+import json
+import server/access_test { Customer }
+import server/request_search
+import server/scenarios { anonymous }
+import server/two_worlds
+import ./scenes { hire, logged_in, sign_up, with_server }
+
+fn set_up_customer(name: Str) -> Customer {
+  (owner, spare, registrar) = (sign_up(name), logged_in(name), hire("{name}-clerk", "registrar"))
+  machine = json.object().put("serial", "{name}-1").put("model", name).put("owner", name).finish()
+  expect registrar.post("/machines", machine).status() == 201
+
+  Customer {
+    people: [owner],
+    staff: [logged_in("boss"), registrar],
+    staff_only: ["/members/*", "POST PATCH /machines/*", "/machines/:serial/owner"],
+    leavers: [(spare, spare.new_request("POST", "/logout", ""))],
+  }
+}
+
+test "each route keeps customers apart" with scenarios {
+  set_time_limit(5m)
+  access_test.run(with_server, set_up_customer)
+}
+
+test "no sequence of requests breaks a rule" (seed: request_search.Seed) with scenarios {
+  request_search.run(with_server, seed, set_up_customer)
+}
+
+test "no other customer can tell that Ann has a machine" with scenarios {
+  two_worlds.run(with_server, worlds => {
+    (ann, bo, rita) = (sign_up("ann"), set_up_customer("bo").people[0], hire("rita", "registrar"))
+    _ = worlds.secretly(
+      owner: ann,
+      outsiders: [bo, anonymous()],
+      () => rita.post("/machines", `{"serial":"SN-7","model":"ARIA","owner":"ann"}`),
+    )
+  })
+}

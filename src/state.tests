@@ -1,0 +1,43 @@
+// These tests break each rule in `State.rules` on purpose. The routes never do, so nothing else
+// would notice if a rule were weakened or removed.
+import ./samples { code, serial }
+
+// Returns whether the rules let Ann make this edit in this role. She owns SN-1, and Bo owns SN-2.
+fn is_allowed(role: Role, make_edit: fn(edit State)) -> Bool {
+  var before = State {}
+  own(edit before, 1, "ann")
+  own(edit before, 2, "bo")
+  var after = copy before, tx = saved_state.fake_tx("ann", Moment.epoch(), role.rank)
+  make_edit(edit after)
+  saved_state.run_rules(before, after, edit tx)
+  tx.broken_rule is none
+}
+
+fn own(edit state: State, number: Int, take owner: Text?) {
+  state.machines.put(serial("SN-{number}"), Machine { model: code("ARIA"), owner })
+}
+
+test "only a registrar changes a machine, though its owner may give it up" {
+  role = each(Role.all)
+  expect is_allowed(role, state => own(edit state, 3, "ann")) == (role is :registrar)
+  expect is_allowed(role, state => own(edit state, 2, "ann")) == (role is :registrar)
+  expect is_allowed(role, state => own(edit state, 2, none)) == (role is :registrar)
+  expect is_allowed(role, state => own(edit state, 1, none))
+}
+
+test "a machine is never removed" {
+  expect not is_allowed(:registrar, state => state.machines.remove(serial("SN-1")))
+}
+
+test "a member owns at most 10,000 machines" {
+  expect is_allowed(:registrar, state => for n in 2..=10_000 { own(edit state, n, "ann") })
+  expect not is_allowed(:registrar, state => for n in 2..=10_001 { own(edit state, n, "ann") })
+}
+
+test "a removed member's machines have no owner, and other members keep theirs" {
+  var state = State {}, tx = saved_state.fake_tx("ann", Moment.epoch())
+  own(edit state, 1, "ann")
+  own(edit state, 2, "bo")
+  state.remove_member(edit tx, "ann")
+  expect state.machines.all().values().map(machine => machine.owner else "") == ["", "bo"]
+}
