@@ -14,12 +14,13 @@ pub table Role | rank: Int {
   admin        | 4
 }
 
-pub type Action = appoint | keep_register
+pub type Action = appoint | keep_register | add_spare
 
 table may(role: Role, action: Action) -> Bool {
-  :admin     | :appoint       => true
-  :registrar | :keep_register => true
-  _          | _              => false
+  :admin     | :appoint                     => true
+  :registrar | :keep_register or :add_spare => true
+  :shop      | :add_spare                   => true
+  _          | _                            => false
 }
 
 // Fails with 403 unless a member of this rank may take the action.

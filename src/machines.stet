@@ -5,6 +5,7 @@ import server/http { Created, Reply, Request, Response, SignedIn, Staff }
 import server/saved_state { Tx }
 import server/verbs { Verbs }
 import ./access
+import ./hardware { FittedMachine, Part }
 import ./labels { Code, Serial }
 import ./paging { Paging }
 import ./state { database, Machine }
@@ -17,18 +18,12 @@ pub fn add_routes(edit router: http.Router<Text>) {
   router.read("GET /my/machines", list_own)
 }
 
-data MachineResponse is Json { serial: Serial, model: Code }
-
-fn describe(serial: Serial, machine: Machine) -> MachineResponse {
-  MachineResponse { serial, model: machine.model }
-}
-
 // Returns the id of the member who has this name, or none if no name is given.
 fn owner_named(tx: Tx, name: Text?) -> Text? {
   error.check_field("owner", tx.members.by_name(try name), "isn't a member's name").id
 }
 
-data NewMachine is Json { serial: Serial, model: Code, owner: Text? }
+data NewMachine is Json { serial: Serial, model: Code, owner: Text?, parts: List<Part> = [] }
 
 fn register(caller: Staff<Text>, request: Request, new: NewMachine) -> Response {
   database.write(request, caller, (state, tx) => {
@@ -39,7 +34,8 @@ fn register(caller: Staff<Text>, request: Request, new: NewMachine) -> Response 
 
     machine = Machine { model: new.model, owner: owner_named(tx, new.owner) }
     state.machines.insert(new.serial, machine)
-    Created(describe(new.serial, machine)).respond()
+    for part in new.parts { _ = state.add_part(part, new.serial) }
+    Created(state.fitted(new.serial, machine)).respond()
   })
 }
 
@@ -53,12 +49,12 @@ fn change(caller: Staff<Text>, request: Request, serial: Serial, changes: Change
     if changes.model is some(model) { machine.model = model }
     if changes.owner is some(name) { machine.owner = owner_named(tx, name) }
     state.machines.put(serial, machine)
-    http.json_of(200, describe(serial, machine))
+    http.json_of(200, state.fitted(serial, machine))
   })
 }
 
-fn show(caller: SignedIn<Text>, request: Request, serial: Serial) -> MachineResponse {
-  database.read(request, state => describe(serial, access.machine(state, caller, serial)))
+fn show(caller: SignedIn<Text>, request: Request, serial: Serial) -> FittedMachine {
+  database.read(request, state => state.fitted(serial, access.machine(state, caller, serial)))
 }
 
 data OwnerResponse { owner: Text? }
@@ -71,13 +67,13 @@ fn show_owner(caller: Staff<Text>, serial: Serial) -> OwnerResponse {
   OwnerResponse { owner: database.members().get(id)?.name }
 }
 
-data MachinesResponse { machines: List<MachineResponse>, next: Text? }
+data MachinesResponse { machines: List<FittedMachine>, next: Text? }
 MachinesResponse is Json { writes_null = true }
 
 fn list_own(caller: SignedIn<Text>, request: Request, wanted: Paging) -> MachinesResponse {
   database.read(request, state => {
     owned = state.machines.all_with_key(it => it.owner, caller.id)
-    page = owned.page(wanted.from, wanted.limit, (serial, machine) => describe(serial, machine))
+    page = owned.page(wanted.from, wanted.limit, (serial, machine) => state.fitted(serial, machine))
     MachinesResponse { machines: page.items, next: page.next }
   })
 }

@@ -1,5 +1,4 @@
 // Tests of the whole server, which find each route by themselves.
-import json
 import server/access_test { Customer }
 import server/request_search
 import server/scenarios { anonymous }
@@ -8,13 +7,14 @@ import ./scenes { hire, logged_in, sign_up, with_server }
 
 fn set_up_customer(name: Str) -> Customer {
   (owner, spare, registrar) = (sign_up(name), logged_in(name), hire("{name}-clerk", "registrar"))
-  machine = json.object().put("serial", "{name}-1").put("model", name).put("owner", name).finish()
-  expect registrar.post("/machines", machine).status() == 201
+  machine =
+    `{"serial":"@-1","model":"@","owner":"@","parts":[{"id":"@-fan","kind":"FAN","batch":"@"}]}`
+  expect registrar.post("/machines", machine.replace("@", name)).status() == 201
 
   Customer {
     people: [owner],
     staff: [logged_in("boss"), registrar],
-    staff_only: ["/members/*", "POST PATCH /machines/*", "/machines/:serial/owner"],
+    staff_only: ["/members/*", "/parts/*", "POST PATCH /machines/*", "/machines/:serial/owner"],
     leavers: [(spare, spare.new_request("POST", "/logout", ""))],
   }
 }

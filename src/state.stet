@@ -1,7 +1,9 @@
 // The stored data, and the rules that every change to it follows.
+import error
 import server/saved_state { Tx }
 import server/store
 import ./access { Role }
+import ./hardware { FittedMachine, Part }
 import ./labels { Code, Serial }
 
 // `owner` is a member's id.
@@ -14,13 +16,41 @@ pub MachineIndexes is store.Indexes<Serial, Machine> {
   }
 }
 
+// Where a part is fitted is recorded here alone, so it can't be in two machines. A spare, or a part
+// that has been taken out, is in none.
+pub data PartRecord { kind: Code, batch: Code, machine: Serial? }
+pub data PartIndexes { machine: store.Index<Serial> }
+
+pub PartIndexes is store.Indexes<Code, PartRecord> {
+  fn add_keys(edit self, _id: Code, part: PartRecord) {
+    if part.machine is some(serial) { @machine.add(serial) }
+  }
+}
+
 pub type State {
   pub machines: store.Table<Serial, Machine, store.InMemory, MachineIndexes> = store.Table(),
+  pub parts: store.Table<Code, PartRecord, store.InMemory, PartIndexes> = store.Table(),
 }
 
 pub State is store.Tables
 
 pub const database = saved_state.Database<State>.new()
+
+pub fn State.fitted(self, serial: Serial, machine: Machine) -> FittedMachine {
+  records = @parts.all_with_key(it => it.machine, serial).to_list()
+  parts = records.map(((id, record)) => Part { id, kind: record.kind, batch: record.batch })
+  FittedMachine { serial, model: machine.model, parts }
+}
+
+pub fn State.add_part(edit self, part: Part, take machine: Serial?) -> PartRecord {
+  if @parts.has(part.id) {
+    fail error.conflict("A part with that id is already registered.", code: "part_taken")
+  }
+
+  record = PartRecord { kind: part.kind, batch: part.batch, machine }
+  @parts.insert(part.id, record)
+  record
+}
 
 // A member's machines stay in the register after they leave, with no owner. The library calls this
 // as that member.
@@ -35,34 +65,71 @@ pub State is saved_state.Stored {
 
   fn rules(before: State, after: State, edit tx: Tx) {
     // A new table won't compile until it's listed here.
-    State { machines } = after
+    State { machines: _, parts: _ } = after
 
-    machines_stay = machines.all_changes(before.machines, (_, _, machine) => machine is not none)
-    tx.guard_rule("a machine is never removed", machines_stay)
-
-    by_registrar = machines.all_changes(before.machines, (_, was, now) => {
-      is_given_up =
-        was?.owner == some(tx.user_id) and now?.owner is none and now?.model == was?.model
-      tx.role == Role.registrar.rank or is_given_up
-    })
-
-    tx.guard_rule(
-      "only a registrar changes a machine, though its owner may give it up",
-      by_registrar,
-    )
-
-    fleets_fit = machines.all_new_values(
-      before.machines,
-      machine => machine.owner,
-      owner => {
-        machines.count_by(it => it.owner, owner else return true) <= 10_000
-      },
-    )
-
-    tx.guard_rule(
-      "a member owns at most 10,000 machines",
-      fleets_fit,
-      message: "That member already owns 10,000 machines.",
-    )
+    machine_rules(before, after, edit tx)
+    part_rules(before, after, edit tx)
   }
+}
+
+fn machine_rules(before: State, after: State, edit tx: Tx) {
+  machines = after.machines
+  machines_stay = machines.all_changes(before.machines, (_, _, machine) => machine is not none)
+  tx.guard_rule("a machine is never removed", machines_stay)
+
+  by_registrar = machines.all_changes(before.machines, (_, was, now) => {
+    is_given_up = was?.owner == some(tx.user_id) and now?.owner is none and now?.model == was?.model
+    tx.role == Role.registrar.rank or is_given_up
+  })
+
+  tx.guard_rule("only a registrar changes a machine, though its owner may give it up", by_registrar)
+
+  fleets_fit = machines.all_new_values(
+    before.machines,
+    machine => machine.owner,
+    owner => {
+      machines.count_by(it => it.owner, owner else return true) <= 10_000
+    },
+  )
+
+  tx.guard_rule(
+    "a member owns at most 10,000 machines",
+    fleets_fit,
+    message: "That member already owns 10,000 machines.",
+  )
+}
+
+fn part_rules(before: State, after: State, edit tx: Tx) {
+  parts = after.parts
+  parts_stay = parts.all_changes(before.parts, (_, _, part) => part is not none)
+  tx.guard_rule("a part is never removed", parts_stay)
+
+  by_right_role = parts.all_changes(before.parts, (_, was, now) => {
+    is_new_spare = was is none and now?.machine is none
+    tx.role == Role.registrar.rank or (tx.role == Role.shop.rank and is_new_spare)
+  })
+
+  tx.guard_rule("only a registrar describes a part, though a shop may add a spare", by_right_role)
+
+  machine_exists = parts.all_new_values(
+    before.parts,
+    part => part.machine,
+    serial => { after.machines.has(serial else return true) },
+  )
+
+  tx.guard_rule("a part is fitted only in a registered machine", machine_exists)
+
+  parts_fit = parts.all_new_values(
+    before.parts,
+    part => part.machine,
+    serial => {
+      parts.count_by(it => it.machine, serial else return true) <= 100
+    },
+  )
+
+  tx.guard_rule(
+    "a machine has at most 100 parts",
+    parts_fit,
+    message: "A machine can't have more than 100 parts.",
+  )
 }

@@ -2,11 +2,13 @@
 // would notice if a rule were weakened or removed.
 import ./samples { code, serial }
 
-// Returns whether the rules let Ann make this edit in this role. She owns SN-1, and Bo owns SN-2.
+// Returns whether the rules let Ann make this edit in this role. She owns SN-1, which has the
+// part P1, and Bo owns SN-2.
 fn is_allowed(role: Role, make_edit: fn(edit State)) -> Bool {
   var before = State {}
   own(edit before, 1, "ann")
   own(edit before, 2, "bo")
+  fit(edit before, 1, "SN-1")
   var after = copy before, tx = saved_state.fake_tx("ann", Moment.epoch(), role.rank)
   make_edit(edit after)
   saved_state.run_rules(before, after, edit tx)
@@ -15,6 +17,16 @@ fn is_allowed(role: Role, make_edit: fn(edit State)) -> Bool {
 
 fn own(edit state: State, number: Int, take owner: Text?) {
   state.machines.put(serial("SN-{number}"), Machine { model: code("ARIA"), owner })
+}
+
+fn fit(edit state: State, number: Int, machine: Str?) {
+  record = PartRecord {
+    kind: code("FAN"),
+    batch: code("B1"),
+    machine: machine.map(text => serial(text)),
+  }
+
+  state.parts.put(code("P{number}"), record)
 }
 
 test "only a registrar changes a machine, though its owner may give it up" {
@@ -40,4 +52,26 @@ test "a removed member's machines have no owner, and other members keep theirs" 
   own(edit state, 2, "bo")
   state.remove_member(edit tx, "ann")
   expect state.machines.all().values().map(machine => machine.owner else "") == ["", "bo"]
+}
+
+test "a part is never removed" {
+  expect not is_allowed(:registrar, state => state.parts.remove(code("P1")))
+}
+
+test "only a registrar describes a part, though a shop may add a spare" {
+  role = each(Role.all)
+  expect is_allowed(role, state => fit(edit state, 2, none)) == (role is :registrar | :shop)
+  expect is_allowed(role, state => fit(edit state, 2, "SN-1")) == (role is :registrar)
+
+  corrected = PartRecord { kind: code("FAN"), batch: code("B2"), machine: serial("SN-1") }
+  expect is_allowed(role, state => state.parts.put(code("P1"), corrected)) == (role is :registrar)
+}
+
+test "a part is fitted only in a registered machine" {
+  expect not is_allowed(:registrar, state => fit(edit state, 2, "SN-3"))
+}
+
+test "a machine has at most 100 parts" {
+  expect is_allowed(:registrar, state => for n in 2..=100 { fit(edit state, n, "SN-1") })
+  expect not is_allowed(:registrar, state => for n in 2..=101 { fit(edit state, n, "SN-1") })
 }
