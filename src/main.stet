@@ -14,11 +14,13 @@ import ./accounts
 import ./machines
 import ./parts
 import ./state { database }
+import ./swaps
 
 fn add_routes(edit router: http.Router<Text>) {
   accounts.add_routes(edit router)
   machines.add_routes(edit router)
   parts.add_routes(edit router)
+  swaps.add_routes(edit router)
   router.health("/healthz", () => true)
 }
 

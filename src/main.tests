@@ -11,10 +11,27 @@ fn set_up_customer(name: Str) -> Customer {
     `{"serial":"@-1","model":"@","owner":"@","parts":[{"id":"@-fan","kind":"FAN","batch":"@"}]}`
   expect registrar.post("/machines", machine.replace("@", name)).status() == 201
 
+  shop = hire("{name}-shop", "shop")
+  expect registrar.post("/machines", `{"serial":"@-2","model":"@"}`.replace("@", name)).status()
+    == 201
+  for (number, swap) in [
+    (2, `{"installed":"@-fan","donor":"@-1"}`),
+    (2, `{"removed":"@-fan"}`),
+    (1, `{"installed":"@-fan"}`),
+  ] {
+    expect shop.post("/machines/{name}-{number}/swaps", swap.replace("@", name)).status() == 201
+  }
+
   Customer {
     people: [owner],
-    staff: [logged_in("boss"), registrar],
-    staff_only: ["/members/*", "/parts/*", "POST PATCH /machines/*", "/machines/:serial/owner"],
+    staff: [logged_in("boss"), registrar, shop],
+    staff_only: [
+      "/members/*",
+      "/parts/*",
+      "POST PATCH /machines/*",
+      "/machines/:serial/owner",
+      "/machines/:serial/swaps",
+    ],
     leavers: [(spare, spare.new_request("POST", "/logout", ""))],
   }
 }

@@ -27,9 +27,31 @@ pub PartIndexes is store.Indexes<Code, PartRecord> {
   }
 }
 
+// One repair of `machine`. `recorded_by` is the id of the shop's member.
+pub data Swap {
+  machine: Serial,
+  removed: Code?,
+  installed: Code?,
+  donor: Serial?,
+  recorded_by: Text,
+  at: Moment,
+}
+
+pub data SwapIndexes { machine: store.Index<Serial>, part: store.Index<Code> }
+
+pub SwapIndexes is store.Indexes<Text, Swap> {
+  fn add_keys(edit self, _id: Text, swap: Swap) {
+    @machine.add(swap.machine)
+    if swap.donor is some(serial) { @machine.add(serial) }
+    if swap.removed is some(id) { @part.add(id) }
+    if swap.installed is some(id) { @part.add(id) }
+  }
+}
+
 pub type State {
   pub machines: store.Table<Serial, Machine, store.InMemory, MachineIndexes> = store.Table(),
   pub parts: store.Table<Code, PartRecord, store.InMemory, PartIndexes> = store.Table(),
+  pub swaps: store.Table<Text, Swap, store.InMemory, SwapIndexes> = store.Table(),
 }
 
 pub State is store.Tables
@@ -65,10 +87,11 @@ pub State is saved_state.Stored {
 
   fn rules(before: State, after: State, edit tx: Tx) {
     // A new table won't compile until it's listed here.
-    State { machines: _, parts: _ } = after
+    State { machines: _, parts: _, swaps: _ } = after
 
     machine_rules(before, after, edit tx)
     part_rules(before, after, edit tx)
+    swap_rules(before, after, edit tx)
   }
 }
 
@@ -106,7 +129,8 @@ fn part_rules(before: State, after: State, edit tx: Tx) {
 
   by_right_role = parts.all_changes(before.parts, (_, was, now) => {
     is_new_spare = was is none and now?.machine is none
-    tx.role == Role.registrar.rank or (tx.role == Role.shop.rank and is_new_spare)
+    is_same_part = was?.kind == now?.kind and was?.batch == now?.batch
+    is_same_part or tx.role == Role.registrar.rank or (tx.role == Role.shop.rank and is_new_spare)
   })
 
   tx.guard_rule("only a registrar describes a part, though a shop may add a spare", by_right_role)
@@ -132,4 +156,17 @@ fn part_rules(before: State, after: State, edit tx: Tx) {
     parts_fit,
     message: "A machine can't have more than 100 parts.",
   )
+}
+
+fn swap_rules(before: State, after: State, edit tx: Tx) {
+  moves_are_recorded = after.parts.all_changes(before.parts, (id, was, now) => {
+    is_recorded = after.swaps.count_by(it => it.part, id) > before.swaps.count_by(it => it.part, id)
+    was is none or was?.machine == now?.machine or is_recorded
+  })
+
+  tx.guard_rule("a part moves only by a swap", moves_are_recorded)
+
+  only_added =
+    after.swaps.all_changes(before.swaps, (_, was, _) => was is none and tx.role == Role.shop.rank)
+  tx.guard_rule("only a shop records a swap, and it's never changed", only_added)
 }

@@ -9,6 +9,7 @@ fn is_allowed(role: Role, make_edit: fn(edit State)) -> Bool {
   own(edit before, 1, "ann")
   own(edit before, 2, "bo")
   fit(edit before, 1, "SN-1")
+  record_removal(edit before, "earlier", "P0")
   var after = copy before, tx = saved_state.fake_tx("ann", Moment.epoch(), role.rank)
   make_edit(edit after)
   saved_state.run_rules(before, after, edit tx)
@@ -27,6 +28,19 @@ fn fit(edit state: State, number: Int, machine: Str?) {
   }
 
   state.parts.put(code("P{number}"), record)
+}
+
+fn record_removal(edit state: State, id: Str, part: Str) {
+  swap = Swap {
+    machine: serial("SN-1"),
+    removed: code(part),
+    installed: none,
+    donor: none,
+    recorded_by: "ann",
+    at: Moment.epoch(),
+  }
+
+  state.swaps.put(id, swap)
 }
 
 test "only a registrar changes a machine, though its owner may give it up" {
@@ -74,4 +88,21 @@ test "a part is fitted only in a registered machine" {
 test "a machine has at most 100 parts" {
   expect is_allowed(:registrar, state => for n in 2..=100 { fit(edit state, n, "SN-1") })
   expect not is_allowed(:registrar, state => for n in 2..=101 { fit(edit state, n, "SN-1") })
+}
+
+test "a part moves only by a swap" {
+  expect not is_allowed(each(Role.all), state => fit(edit state, 1, none))
+
+  part = each("P1", "P2")
+  expect (part == "P1") == is_allowed(:shop, state => {
+    fit(edit state, 1, none)
+    record_removal(edit state, "new", part)
+  })
+}
+
+test "only a shop records a swap, and it's never changed" {
+  role = each(Role.all)
+  expect is_allowed(role, state => record_removal(edit state, "new", "P1")) == (role is :shop)
+  expect not is_allowed(role, state => record_removal(edit state, "earlier", "P1"))
+  expect not is_allowed(role, state => state.swaps.remove("earlier"))
 }
