@@ -33,3 +33,26 @@ pub Serial is Shown, FromText {
   fn text(self) -> Text { Text(self) }
   fn read(text: Str) -> Serial? { Serial.of(text.upper_ascii()) }
 }
+
+// The numeric part, by which serial numbers compare. Any 32 digits fit in an i128.
+pub fn Serial.number(self) -> i128 {
+  claim result == numeric_part(self)
+
+  var number: i128 = 0
+  for at, byte in Text(self).bytes {
+    invariant number == digits_value(Text(self).bytes[..at])
+
+    if byte.is_digit() { number = number * 10 + i128(byte - '0') }
+  }
+
+  number
+}
+
+pub spec fn numeric_part(serial: Serial) -> Int { digits_value(Text(serial).bytes) }
+
+// The text's digits, read as a decimal number.
+spec fn digits_value(text: [u8]) -> Int {
+  last = text.last() else return 0
+  before = digits_value(text[..text.size - 1])
+  if '0' <= last <= '9' { 10 * before + (last - '0') } else { before }
+}

@@ -8,3 +8,12 @@ test "a serial number has exactly one run of digits" {
   expect Serial.read(each("7", "7A", "A7", "9".repeat(32))) is not none
   expect Serial.read(each("", "SN", "X1-0042", "1.5", "SN 1", "9".repeat(33))) is none
 }
+
+test "a serial number's numeric part ignores its letters and leading zeros" (number: u64) {
+  text = each("{number}", "SN-{number}", "A000{number}-Z")
+  expect Serial.read(text) is some(serial) and serial.number() == i128(number)
+}
+
+test "the longest serial number keeps every digit" {
+  expect Serial.read("9".repeat(32)) is some(serial) and "{serial.number()}" == "9".repeat(32)
+}

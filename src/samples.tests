@@ -1,5 +1,19 @@
 // Short ways for a test to write values.
+import ./hardware { FittedMachine, Part }
 import ./labels { Code, Serial }
 
 pub fn code(text: Str) -> Code { Code.read(text) else panic("that isn't a code") }
 pub fn serial(text: Str) -> Serial { Serial.read(text) else panic("that isn't a serial number") }
+
+// Each part is its id, its kind and its batch.
+pub fn machine(number: Str, model: Str, parts: [(Str, Str, Str)] = []) -> FittedMachine {
+  FittedMachine {
+    serial: serial(number),
+    model: code(model),
+    parts: parts.map(((id, kind, batch)) => Part {
+      id: code(id),
+      kind: code(kind),
+      batch: code(batch),
+    }),
+  }
+}

@@ -1,0 +1,66 @@
+// What a bulletin is aimed at, and which machines that takes in.
+import json { Json }
+import ./hardware { FittedMachine, Part }
+import ./labels { Code, numeric_part, Serial }
+
+pub data SerialRange { from: Serial, to: Serial }
+  where from.number() <= to.number(), "must not end before it starts"
+
+pub SerialRange is Json
+
+pub fn SerialRange.has(self, serial: Serial) -> Bool {
+  claim result == is_in_range(serial, self)
+
+  @from.number() <= serial.number() <= @to.number()
+}
+
+pub spec fn is_in_range(serial: Serial, range: SerialRange) -> Bool {
+  not (numeric_part(serial) < numeric_part(range.from)
+    or numeric_part(serial) > numeric_part(range.to))
+}
+
+pub data Batch { kind: Code, batch: Code }
+pub Batch is Json
+
+pub fn Batch.has(self, part: Part) -> Bool { part.batch == @batch and part.kind == @kind }
+
+pub spec fn is_from(part: Part, batch: Batch) -> Bool {
+  part.kind == batch.kind and part.batch == batch.batch
+}
+
+// A target hits the machines that meet all that it names.
+pub data Target { model: Code?, serials: SerialRange?, part: Batch? }
+  where model is not none or serials is not none or part is not none,
+    "must name a model, serials or a part"
+
+pub Target is Json
+
+pub fn Target.hits(self, machine: FittedMachine) -> Bool {
+  claim result == is_hit(machine, self)
+
+  if @model is some(model) and model != machine.model { return false }
+  if @part is some(batch) and not machine.parts.any(part => batch.has(part)) { return false }
+  if @serials is some(range) { range.has(machine.serial) } else { true }
+}
+
+pub spec fn is_hit(machine: FittedMachine, target: Target) -> Bool {
+  (if target.model is some(model) { machine.model == model } else { true })
+    and (if target.serials is some(range) { is_in_range(machine.serial, range) } else { true })
+    and (if target.part is some(batch) {
+      any part in machine.parts { is_from(part, batch) }
+    } else {
+      true
+    })
+}
+
+// Whatever machine a part goes into, a target that names only its batch is there too.
+pub proof fn a_batch_is_hit_anywhere(target: Target, machine: FittedMachine) {
+  require target.model is none and target.serials is none
+  claim target.hits(machine) == any part in machine.parts {
+    target.part?.kind == some(part.kind) and target.part?.batch == some(part.batch)
+  }
+}
+
+pub proof fn both_ends_are_in_range(range: SerialRange) {
+  claim range.has(range.from) and range.has(range.to)
+}
