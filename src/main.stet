@@ -11,6 +11,7 @@ import server/members
 import server/saved_state
 import ./access { Role }
 import ./accounts
+import ./bulletins
 import ./machines
 import ./parts
 import ./state { database }
@@ -21,6 +22,7 @@ fn add_routes(edit router: http.Router<Text>) {
   machines.add_routes(edit router)
   parts.add_routes(edit router)
   swaps.add_routes(edit router)
+  bulletins.add_routes(edit router)
   router.health("/healthz", () => true)
 }
 

@@ -3,7 +3,7 @@ import server/access_test { Customer }
 import server/request_search
 import server/scenarios { anonymous }
 import server/two_worlds
-import ./scenes { hire, logged_in, sign_up, with_server }
+import ./scenes { draft, hire, logged_in, sign_up, with_server }
 
 fn set_up_customer(name: Str) -> Customer {
   (owner, spare, registrar) = (sign_up(name), logged_in(name), hire("{name}-clerk", "registrar"))
@@ -22,12 +22,17 @@ fn set_up_customer(name: Str) -> Customer {
     expect shop.post("/machines/{name}-{number}/swaps", swap.replace("@", name)).status() == 201
   }
 
+  engineer = hire("{name}-engineer", "engineer")
+  targets = `[{"model":"@","serials":{"from":"1","to":"2"},"part":{"kind":"FAN","batch":"@"}}]`
+  expect engineer.post("/bulletins", draft(targets.replace("@", name))).status() == 201
+
   Customer {
     people: [owner],
-    staff: [logged_in("boss"), registrar, shop],
+    staff: [logged_in("boss"), registrar, shop, engineer],
     staff_only: [
       "/members/*",
       "/parts/*",
+      "/bulletins/*",
       "POST PATCH /machines/*",
       "/machines/:serial/owner",
       "/machines/:serial/swaps",

@@ -1,6 +1,8 @@
 // Short ways for a test to write values.
+import json
 import ./hardware { FittedMachine, Part }
 import ./labels { Code, Serial }
+import ./state { Bulletin, Targets }
 
 pub fn code(text: Str) -> Code { Code.read(text) else panic("that isn't a code") }
 pub fn serial(text: Str) -> Serial { Serial.read(text) else panic("that isn't a serial number") }
@@ -15,5 +17,16 @@ pub fn machine(number: Str, model: Str, parts: [(Str, Str, Str)] = []) -> Fitted
       kind: code(kind),
       batch: code(batch),
     }),
+  }
+}
+
+pub fn bulletin(targets: Str) -> Bulletin {
+  Bulletin {
+    title: "Noise",
+    fault: "It rattles.",
+    remedy: "Tighten it.",
+    targets: json.decode<Targets>(targets),
+    published_by: "eve",
+    published_at: Moment.epoch(),
   }
 }

@@ -20,3 +20,8 @@ pub fn hire(name: Str, role: Str) -> TestClient {
   expect logged_in("boss").put("/members/{name}/role", "\{\"role\":\"{role}\"}").status() == 204
   client
 }
+
+// The body that publishes a bulletin with these targets.
+pub fn draft(targets: Str) -> Text {
+  `{"title":"Noise","fault":"It rattles.","remedy":"Tighten it.","targets":@}`.replace("@", targets)
+}

@@ -5,6 +5,7 @@ import server/store
 import ./access { Role }
 import ./hardware { FittedMachine, Part }
 import ./labels { Code, Serial }
+import ./targets { Target }
 
 // `owner` is a member's id.
 pub data Machine { model: Code, owner: Text? }
@@ -48,10 +49,30 @@ pub SwapIndexes is store.Indexes<Text, Swap> {
   }
 }
 
+pub type Title = Text
+  where not it.is_blank() and it.char_count() <= 200, "must have 1 to 200 characters"
+
+pub type Prose = Text
+  where not it.is_blank() and it.char_count() <= 20_000, "must have 1 to 20,000 characters"
+
+pub type Targets = List<Target> where 1 <= it.size <= 1_000
+
+// Bulletins are numbered from 1, in the order that they're published. One is aimed at each machine
+// that any of its targets hits. `published_by` is a member's id.
+pub data Bulletin {
+  title: Title,
+  fault: Prose,
+  remedy: Prose,
+  targets: Targets,
+  published_by: Text,
+  published_at: Moment,
+}
+
 pub type State {
   pub machines: store.Table<Serial, Machine, store.InMemory, MachineIndexes> = store.Table(),
   pub parts: store.Table<Code, PartRecord, store.InMemory, PartIndexes> = store.Table(),
   pub swaps: store.Table<Text, Swap, store.InMemory, SwapIndexes> = store.Table(),
+  pub bulletins: store.Table<Int, Bulletin> = store.Table(),
 }
 
 pub State is store.Tables
@@ -87,11 +108,12 @@ pub State is saved_state.Stored {
 
   fn rules(before: State, after: State, edit tx: Tx) {
     // A new table won't compile until it's listed here.
-    State { machines: _, parts: _, swaps: _ } = after
+    State { machines: _, parts: _, swaps: _, bulletins: _ } = after
 
     machine_rules(before, after, edit tx)
     part_rules(before, after, edit tx)
     swap_rules(before, after, edit tx)
+    bulletin_rules(before, after, edit tx)
   }
 }
 
@@ -169,4 +191,13 @@ fn swap_rules(before: State, after: State, edit tx: Tx) {
   only_added =
     after.swaps.all_changes(before.swaps, (_, was, _) => was is none and tx.role == Role.shop.rank)
   tx.guard_rule("only a shop records a swap, and it's never changed", only_added)
+}
+
+fn bulletin_rules(before: State, after: State, edit tx: Tx) {
+  bulletins = after.bulletins
+  by_engineer = bulletins.all_changes(before.bulletins, (_, _, _) => tx.role == Role.engineer.rank)
+  tx.guard_rule("only an engineer publishes", by_engineer)
+
+  is_fixed = bulletins.all_old_rows(before.bulletins, _ => false)
+  tx.guard_rule("a published bulletin is never changed", is_fixed)
 }

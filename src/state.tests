@@ -1,6 +1,6 @@
 // These tests break each rule in `State.rules` on purpose. The routes never do, so nothing else
 // would notice if a rule were weakened or removed.
-import ./samples { code, serial }
+import ./samples { bulletin, code, serial }
 
 // Returns whether the rules let Ann make this edit in this role. She owns SN-1, which has the
 // part P1, and Bo owns SN-2.
@@ -10,6 +10,7 @@ fn is_allowed(role: Role, make_edit: fn(edit State)) -> Bool {
   own(edit before, 2, "bo")
   fit(edit before, 1, "SN-1")
   record_removal(edit before, "earlier", "P0")
+  before.bulletins.put(1, bulletin(`[{"model":"ARIA"}]`))
   var after = copy before, tx = saved_state.fake_tx("ann", Moment.epoch(), role.rank)
   make_edit(edit after)
   saved_state.run_rules(before, after, edit tx)
@@ -105,4 +106,14 @@ test "only a shop records a swap, and it's never changed" {
   expect is_allowed(role, state => record_removal(edit state, "new", "P1")) == (role is :shop)
   expect not is_allowed(role, state => record_removal(edit state, "earlier", "P1"))
   expect not is_allowed(role, state => state.swaps.remove("earlier"))
+}
+
+test "only an engineer publishes" {
+  (role, new) = (each(Role.all), bulletin(`[{"model":"BRIO"}]`))
+  expect is_allowed(role, state => state.bulletins.put(2, new)) == (role is :engineer)
+}
+
+test "a published bulletin is never changed" {
+  expect not is_allowed(:engineer, state => state.bulletins.put(1, bulletin(`[{"model":"BRIO"}]`)))
+  expect not is_allowed(:engineer, state => state.bulletins.remove(1))
 }
