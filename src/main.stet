@@ -13,6 +13,7 @@ import ./access { Role }
 import ./accounts
 import ./bulletins
 import ./machines
+import ./notices
 import ./parts
 import ./state { database }
 import ./swaps
@@ -23,6 +24,7 @@ fn add_routes(edit router: http.Router<Text>) {
   parts.add_routes(edit router)
   swaps.add_routes(edit router)
   bulletins.add_routes(edit router)
+  notices.add_routes(edit router)
   router.health("/healthz", () => true)
 }
 

@@ -1,4 +1,5 @@
 // What the scenario tests share. They run the real server on a simulated network, disk and clock.
+import json
 import server/scenarios { TestClient, anonymous, as_user }
 import ./main
 
@@ -24,4 +25,20 @@ pub fn hire(name: Str, role: Str) -> TestClient {
 // The body that publishes a bulletin with these targets.
 pub fn draft(targets: Str) -> Text {
   `{"title":"Noise","fault":"It rattles.","remedy":"Tighten it.","targets":@}`.replace("@", targets)
+}
+
+// Each bulletin that's listed, as its number and its machines. The pages are small, so that every
+// test also reads across them.
+pub fn shown(client: TestClient, path: Str = "/my/bulletins") -> List<Text> {
+  var lines = List<Text>(), cursor = ""
+  loop {
+    page = json.parse(client.get("{path}?limit=2&from={cursor}").body)
+    for notice in page.at("bulletins").items() {
+      var line = "{notice.at("number").int()}:"
+      for machine in notice.at("machines").items() { line += " {machine.at("serial").text()}" }
+      lines.push(line)
+    }
+
+    cursor = page.at("next").opt_text() else return lines
+  }
 }

@@ -85,6 +85,11 @@ pub fn State.fitted(self, serial: Serial, machine: Machine) -> FittedMachine {
   FittedMachine { serial, model: machine.model, parts }
 }
 
+pub fn State.fleet(self, owner: Str) -> List<FittedMachine> {
+  owned = @machines.all_with_key(it => it.owner, owner).to_list()
+  owned.map(((serial, machine)) => @fitted(serial, machine))
+}
+
 pub fn State.add_part(edit self, part: Part, take machine: Serial?) -> PartRecord {
   if @parts.has(part.id) {
     fail error.conflict("A part with that id is already registered.", code: "part_taken")

@@ -1,0 +1,68 @@
+// The routes that list the bulletins in force for an owner's machines, or for one machine.
+import json { Json }
+import server/http { Request, SignedIn }
+import server/verbs { Verbs }
+import ./access
+import ./hardware { FittedMachine }
+import ./labels { Code, Serial }
+import ./paging { Paging }
+import ./reasons { Reason, reason_for }
+import ./state { Bulletin, database, State }
+
+pub fn add_routes(edit router: http.Router<Text>) {
+  router.read("GET /my/bulletins", list_own)
+  router.read("GET /machines/:serial/bulletins", list_for_machine)
+}
+
+data Affected { serial: Serial, model: Code, reason: Text, matched: Reason }
+
+// A bulletin as an owner sees it. It has their machines in place of its targets.
+data Notice {
+  number: Int,
+  title: Text,
+  fault: Text,
+  remedy: Text,
+  published_at: Moment,
+  machines: List<Affected>,
+}
+
+data NoticesResponse { bulletins: List<Notice>, next: Text? }
+NoticesResponse is Json { writes_null = true }
+
+fn list_own(caller: SignedIn<Text>, request: Request, wanted: Paging) -> NoticesResponse {
+  database.read(request, state => notices(state, state.fleet(caller.id), wanted))
+}
+
+fn list_for_machine(
+  caller: SignedIn<Text>,
+  request: Request,
+  serial: Serial,
+  wanted: Paging,
+) -> NoticesResponse {
+  database.read(request, state => {
+    notices(state, [state.fitted(serial, access.machine(state, caller, serial))], wanted)
+  })
+}
+
+// The list is worked out on each request, so there's nothing for a swap or a sale to leave stale.
+fn notices(state: State, machines: [FittedMachine], wanted: Paging) -> NoticesResponse {
+  newest_first = state.bulletins.all().reversed()
+  page = newest_first.page(
+    wanted.from,
+    wanted.limit,
+    (number, bulletin) => notice(number, bulletin, machines),
+  )
+  NoticesResponse { bulletins: page.items, next: page.next }
+}
+
+// Returns none if the bulletin is in force for none of the machines.
+fn notice(number: Int, bulletin: Bulletin, machines: [FittedMachine]) -> Notice? {
+  affected = machines.filter_map(machine => {
+    matched = try reason_for(machine, bulletin.targets)
+    Affected { serial: machine.serial, model: machine.model, reason: matched.in_words(), matched }
+  })
+
+  if affected.is_empty() { return none }
+  Bulletin { title, fault, remedy, published_at, .. } = bulletin
+  Notice { number, title, fault, remedy, published_at, machines: affected }
+}

@@ -1,0 +1,93 @@
+import server/scenarios { TestClient }
+import ./scenes { draft, hire, shown, sign_up, with_server }
+
+data People {
+  ann: TestClient,
+  bo: TestClient,
+  engineer: TestClient,
+  shop: TestClient,
+  registrar: TestClient,
+}
+
+// Ann owns the ARIAs SN-9 and SN-10, and Bo owns the BRIO SN-11. Each has a fan with an id and a
+// batch of the same number, such as P9 from B9.
+fn set_up() -> People {
+  (ann, bo, registrar) = (sign_up("ann"), sign_up("bo"), hire("rita", "registrar"))
+  for (number, model, owner) in [
+    ("9", "ARIA", "ann"),
+    ("10", "ARIA", "ann"),
+    ("11", "BRIO", "bo"),
+  ] {
+    machine =
+      `{"serial":"SN-#","model":"%","owner":"@","parts":[{"id":"P#","kind":"FAN","batch":"B#"}]}`
+    body = machine.replace("#", number).replace("%", model).replace("@", owner)
+    expect registrar.post("/machines", body).status() == 201
+  }
+
+  People { ann, bo, engineer: hire("eve", "engineer"), shop: hire("sam", "shop"), registrar }
+}
+
+fn People.publish(self, targets: Str) {
+  expect @engineer.post("/bulletins", draft(targets)).status() == 201
+}
+
+fn People.swap(self, serial: Str, swap: Str) {
+  expect @shop.post("/machines/{serial}/swaps", swap).status() == 201
+}
+
+const fan_9 = `[{"part":{"kind":"FAN","batch":"B9"}}]`
+
+test "an owner is shown only their own bulletins, with the machines and the reasons"
+    with scenarios {
+  with_server(() => {
+    people = set_up()
+    people.publish(`[{"model":"ARIA"}]`)
+    people.publish(`[{"model":"CORO"}]`)
+    people.publish(`[{"serials":{"from":"SN-10","to":"SN-11"}}]`)
+    expect shown(people.ann) == ["3: SN-10", "1: SN-10 SN-9"]
+    expect shown(people.bo) == ["3: SN-11"]
+
+    reply = people.bo.get("/my/bulletins")
+    expect reply.text_at("bulletins.0.remedy") == "Tighten it."
+    expect reply.text_at("bulletins.0.machines.0.reason")
+      == "Its serial number is in the range SN-10 to SN-11."
+    expect reply.text_at("bulletins.0.machines.0.matched.serials.to") == "SN-11"
+  })
+}
+
+test "one machine's bulletins are shown to its owner and to staff" with scenarios {
+  with_server(() => {
+    people = set_up()
+    people.publish(`[{"model":"ARIA"}]`)
+    expect shown(people.ann, "/machines/SN-9/bulletins") == ["1: SN-9"]
+    expect shown(people.shop, "/machines/SN-9/bulletins") == ["1: SN-9"]
+    expect people.bo.get("/machines/SN-9/bulletins").status() == 404
+  })
+}
+
+test "a bulletin follows its part to another model and owner, and off a shelf" with scenarios {
+  with_server(() => {
+    people = set_up()
+    people.publish(fan_9)
+    expect shown(people.ann) == ["1: SN-9"] and shown(people.bo).is_empty()
+
+    people.swap("SN-11", `{"removed":"P11","installed":"P9","donor":"SN-9"}`)
+    expect shown(people.ann).is_empty() and shown(people.bo) == ["1: SN-11"]
+    expect people.bo.get("/my/bulletins").contains("It has FAN P9, from batch B9.")
+
+    people.swap("SN-11", `{"removed":"P9"}`)
+    expect shown(people.ann).is_empty() and shown(people.bo).is_empty()
+
+    people.swap("SN-10", `{"installed":"P9"}`)
+    expect shown(people.ann) == ["1: SN-10"]
+  })
+}
+
+test "a machine's bulletins go with it when it's sold" with scenarios {
+  with_server(() => {
+    people = set_up()
+    people.publish(fan_9)
+    expect people.registrar.patch("/machines/SN-9", `{"owner":"bo"}`).status() == 200
+    expect shown(people.ann).is_empty() and shown(people.bo) == ["1: SN-9"]
+  })
+}

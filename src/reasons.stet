@@ -1,0 +1,71 @@
+// Why a bulletin is aimed at a machine.
+import json { Json }
+import ./hardware { FittedMachine, Part }
+import ./labels { Code }
+import ./targets { is_from, is_hit, is_in_range, SerialRange, Target }
+
+// What the targets that hit a machine name of it: its model, the first such range, and its suspect
+// parts.
+pub data Reason { model: Code?, serials: SerialRange?, parts: List<Part> }
+pub Reason is Json
+
+// Returns none if no target hits the machine.
+pub fn reason_for(machine: FittedMachine, targets: [Target]) -> Reason? {
+  claim (result is not none) == any target in targets { is_hit(machine, target) }
+  claim if result is some(reason) { explains(reason, machine, targets) }
+
+  hits = targets.filter(target => target.hits(machine))
+  if hits.is_empty() { return none }
+
+  Reason {
+    model: hits.first_where(target => target.model is not none)?.model,
+    serials: hits.first_where(target => target.serials is not none)?.serials,
+    parts: machine.parts.filter(
+      part => hits.any(target => target.part is some(batch) and batch.has(part))
+    ),
+  }
+}
+
+// The reason isn't empty, is true of the machine, comes from targets that hit it, and leaves out
+// no suspect part.
+pub spec fn explains(reason: Reason, machine: FittedMachine, targets: [Target]) -> Bool {
+  (reason.model is not none or reason.serials is not none or reason.parts.size > 0)
+    and (if reason.model is some(model) {
+      model == machine.model
+        and any target in targets { is_hit(machine, target) and target.model == some(model) }
+    } else {
+      true
+    })
+    and (if reason.serials is some(range) {
+      is_in_range(machine.serial, range)
+        and any target in targets { is_hit(machine, target) and target.serials == some(range) }
+    } else {
+      true
+    })
+    and (every part in reason.parts {
+      machine.parts.has(part) and is_suspect(part, machine, targets)
+    })
+    and (every part in machine.parts {
+      if is_suspect(part, machine, targets) { reason.parts.has(part) }
+    })
+}
+
+spec fn is_suspect(part: Part, machine: FittedMachine, targets: [Target]) -> Bool {
+  any target in targets {
+    is_hit(machine, target) and target.part is some(batch) and is_from(part, batch)
+  }
+}
+
+pub fn Reason.in_words(self) -> Text {
+  var sentences = List<Text>()
+  if @model is some(model) { sentences.push("Its model is {model}.") }
+  if @serials is some(range) {
+    sentences.push("Its serial number is in the range {range.from} to {range.to}.")
+  }
+
+  for part in @parts {
+    sentences.push("It has {part.kind} {part.id}, from batch {part.batch}.")
+  }
+
+  sentences.join(" ")
+}

@@ -1,0 +1,23 @@
+import ./samples { machine }
+
+fn words(targets: Str) -> Text {
+  fitted =
+    machine("SN-10", "ARIA", [("P1", "FAN", "B1"), ("P2", "FAN", "B1"), ("P3", "DISK", "B2")])
+  reason_for(fitted, json.decode<List<Target>>(targets))?.in_words() else "none"
+}
+
+expect words(`[{"model":"BRIO"}]`) == "none"
+
+expect words(`[{"model":"ARIA","serials":{"from":"SN-9","to":"SN-10"}}]`)
+  == "Its model is ARIA. Its serial number is in the range SN-9 to SN-10."
+
+test "a reason names every suspect part, once" {
+  (fan, disk) = (`{"part":{"kind":"FAN","batch":"B1"}}`, `{"part":{"kind":"DISK","batch":"B2"}}`)
+  expect words("[{disk},{fan},{fan}]")
+    == "It has FAN P1, from batch B1. It has FAN P2, from batch B1. It has DISK P3, from batch B2."
+}
+
+test "a target that misses adds nothing to the reason" {
+  expect words(`[{"model":"BRIO","part":{"kind":"FAN","batch":"B1"}},{"model":"ARIA"}]`)
+    == "Its model is ARIA."
+}
