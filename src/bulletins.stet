@@ -5,7 +5,7 @@ import server/http { Created, Reply, Request, Response, Staff }
 import server/verbs { Verbs }
 import ./access
 import ./paging { Paging }
-import ./state { Bulletin, database, Prose, Targets, Title }
+import ./state { Bulletin, database, Prose, Replaced, Targets, Title }
 
 pub fn add_routes(edit router: http.Router<Text>) {
   router.with(http.Options { max_body: 1 << 20 }, group => group.write("POST /bulletins", publish))
@@ -19,27 +19,39 @@ data BulletinResponse {
   fault: Text,
   remedy: Text,
   targets: Targets,
+  replaces: List<Int>,
   published_at: Moment,
 }
 
 BulletinResponse is Json { writes_null = true }
 
 fn describe(number: Int, bulletin: Bulletin) -> BulletinResponse {
-  Bulletin { title, fault, remedy, targets, published_at, .. } = bulletin
-  BulletinResponse { number, title, fault, remedy, targets, published_at }
+  Bulletin { title, fault, remedy, targets, replaces, published_at, .. } = bulletin
+  BulletinResponse { number, title, fault, remedy, targets, replaces, published_at }
 }
 
-data NewBulletin is Json { title: Title, fault: Prose, remedy: Prose, targets: Targets }
+data NewBulletin is Json {
+  title: Title,
+  fault: Prose,
+  remedy: Prose,
+  targets: Targets,
+  replaces: Replaced = [],
+}
 
 fn publish(caller: Staff<Text>, request: Request, new: NewBulletin) -> Response {
   database.write(request, caller, (state, tx) => {
     access.permit(tx.role, :publish)
-    NewBulletin { title, fault, remedy, targets } = new
+    NewBulletin { title, fault, remedy, targets, replaces } = new
+    for older in replaces {
+      error.check(state.bulletins.has(older), "There's no bulletin {older} to replace.")
+    }
+
     bulletin = Bulletin {
       title,
       fault,
       remedy,
       targets,
+      replaces,
       published_by: tx.user_id,
       published_at: tx.now,
     }

@@ -33,6 +33,7 @@ test "a bulletin has to say what it's about, and be aimed at something" with sce
       expect eve.post("/bulletins", draft(targets)).status() == 400
     }
 
+    expect eve.post("/bulletins", draft(`[{"model":"ARIA"}]`, replaces: [1])).status() == 400
     untitled = `{"title":" ","fault":"f","remedy":"r","targets":[{"model":"ARIA"}]}`
     expect eve.post("/bulletins", untitled).status() == 400
   })

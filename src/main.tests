@@ -24,7 +24,11 @@ fn set_up_customer(name: Str) -> Customer {
 
   engineer = hire("{name}-engineer", "engineer")
   targets = `[{"model":"@","serials":{"from":"1","to":"2"},"part":{"kind":"FAN","batch":"@"}}]`
-  expect engineer.post("/bulletins", draft(targets.replace("@", name))).status() == 201
+  var published = List<Int>()
+  for _ in 0..3 {
+    bulletin = draft(targets.replace("@", name), replaces: published)
+    published.push(engineer.post("/bulletins", bulletin).int_at("number"))
+  }
 
   Customer {
     people: [owner],

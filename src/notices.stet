@@ -3,10 +3,11 @@ import json { Json }
 import server/http { Request, SignedIn }
 import server/verbs { Verbs }
 import ./access
+import ./coverage { InForce }
 import ./hardware { FittedMachine }
 import ./labels { Code, Serial }
 import ./paging { Paging }
-import ./reasons { Reason, reason_for }
+import ./reasons { Reason }
 import ./state { Bulletin, database, State }
 
 pub fn add_routes(edit router: http.Router<Text>) {
@@ -50,16 +51,20 @@ fn notices(state: State, machines: [FittedMachine], wanted: Paging) -> NoticesRe
   page = newest_first.page(
     wanted.from,
     wanted.limit,
-    (number, bulletin) => notice(number, bulletin, machines),
+    (number, bulletin) => notice(state, number, bulletin, machines),
   )
   NoticesResponse { bulletins: page.items, next: page.next }
 }
 
 // Returns none if the bulletin is in force for none of the machines.
-fn notice(number: Int, bulletin: Bulletin, machines: [FittedMachine]) -> Notice? {
-  affected = machines.filter_map(machine => {
-    matched = try reason_for(machine, bulletin.targets)
-    Affected { serial: machine.serial, model: machine.model, reason: matched.in_words(), matched }
+fn notice(state: State, number: Int, bulletin: Bulletin, machines: [FittedMachine]) -> Notice? {
+  affected = coverage.in_force(state, number, machines).map((InForce { machine, reason }) => {
+    Affected {
+      serial: machine.serial,
+      model: machine.model,
+      reason: reason.in_words(),
+      matched: reason,
+    }
   })
 
   if affected.is_empty() { return none }

@@ -27,8 +27,8 @@ fn set_up() -> People {
   People { ann, bo, engineer: hire("eve", "engineer"), shop: hire("sam", "shop"), registrar }
 }
 
-fn People.publish(self, targets: Str) {
-  expect @engineer.post("/bulletins", draft(targets)).status() == 201
+fn People.publish(self, targets: Str, replaces: [Int] = []) {
+  expect @engineer.post("/bulletins", draft(targets, replaces)).status() == 201
 }
 
 fn People.swap(self, serial: Str, swap: Str) {
@@ -89,5 +89,28 @@ test "a machine's bulletins go with it when it's sold" with scenarios {
     people.publish(fan_9)
     expect people.registrar.patch("/machines/SN-9", `{"owner":"bo"}`).status() == 200
     expect shown(people.ann).is_empty() and shown(people.bo) == ["1: SN-9"]
+  })
+}
+
+test "a partly replaced bulletin stays for the other machines" with scenarios {
+  with_server(() => {
+    people = set_up()
+    people.publish(`[{"serials":{"from":"SN-1","to":"SN-99"}}]`)
+    people.publish(`[{"model":"ARIA","serials":{"from":"SN-10","to":"SN-99"}}]`, replaces: [1])
+    expect shown(people.ann) == ["2: SN-10", "1: SN-9"]
+    expect shown(people.bo) == ["1: SN-11"]
+  })
+}
+
+test "a replaced bulletin comes back when its part leaves the machines that the replacement covers"
+    with scenarios {
+  with_server(() => {
+    people = set_up()
+    people.publish(fan_9)
+    people.publish(`[{"model":"ARIA","part":{"kind":"FAN","batch":"B9"}}]`, replaces: [1])
+    expect shown(people.ann) == ["2: SN-9"]
+
+    people.swap("SN-11", `{"installed":"P9","donor":"SN-9"}`)
+    expect shown(people.ann).is_empty() and shown(people.bo) == ["1: SN-11"]
   })
 }

@@ -20,12 +20,13 @@ pub fn machine(number: Str, model: Str, parts: [(Str, Str, Str)] = []) -> Fitted
   }
 }
 
-pub fn bulletin(targets: Str) -> Bulletin {
+pub fn bulletin(targets: Str, replaces: [Int] = []) -> Bulletin {
   Bulletin {
     title: "Noise",
     fault: "It rattles.",
     remedy: "Tighten it.",
     targets: json.decode<Targets>(targets),
+    replaces: copy replaces,
     published_by: "eve",
     published_at: Moment.epoch(),
   }

@@ -23,8 +23,10 @@ pub fn hire(name: Str, role: Str) -> TestClient {
 }
 
 // The body that publishes a bulletin with these targets.
-pub fn draft(targets: Str) -> Text {
-  `{"title":"Noise","fault":"It rattles.","remedy":"Tighten it.","targets":@}`.replace("@", targets)
+pub fn draft(targets: Str, replaces: [Int] = []) -> Text {
+  `{"title":"Noise","fault":"It rattles.","remedy":"Tighten it.","targets":@,"replaces":#}`
+    .replace("#", json.encode(replaces))
+    .replace("@", targets)
 }
 
 // Each bulletin that's listed, as its number and its machines. The pages are small, so that every

@@ -56,6 +56,7 @@ pub type Prose = Text
   where not it.is_blank() and it.char_count() <= 20_000, "must have 1 to 20,000 characters"
 
 pub type Targets = List<Target> where 1 <= it.size <= 1_000
+pub type Replaced = List<Int> where it.size <= 100
 
 // Bulletins are numbered from 1, in the order that they're published. One is aimed at each machine
 // that any of its targets hits. `published_by` is a member's id.
@@ -64,15 +65,28 @@ pub data Bulletin {
   fault: Prose,
   remedy: Prose,
   targets: Targets,
+  replaces: Replaced,
   published_by: Text,
   published_at: Moment,
+}
+
+pub data BulletinIndexes { replaces: store.Index<Int> }
+
+pub BulletinIndexes is store.Indexes<Int, Bulletin> {
+  fn add_keys(edit self, _number: Int, bulletin: Bulletin) {
+    claim every older: Int {
+      @replaces.has(older) == ((old @replaces).has(older) or bulletin.replaces.has(older))
+    }
+
+    for older in bulletin.replaces { @replaces.add(older) }
+  }
 }
 
 pub type State {
   pub machines: store.Table<Serial, Machine, store.InMemory, MachineIndexes> = store.Table(),
   pub parts: store.Table<Code, PartRecord, store.InMemory, PartIndexes> = store.Table(),
   pub swaps: store.Table<Text, Swap, store.InMemory, SwapIndexes> = store.Table(),
-  pub bulletins: store.Table<Int, Bulletin> = store.Table(),
+  pub bulletins: store.Table<Int, Bulletin, store.InMemory, BulletinIndexes> = store.Table(),
 }
 
 pub State is store.Tables
@@ -202,6 +216,13 @@ fn bulletin_rules(before: State, after: State, edit tx: Tx) {
   bulletins = after.bulletins
   by_engineer = bulletins.all_changes(before.bulletins, (_, _, _) => tx.role == Role.engineer.rank)
   tx.guard_rule("only an engineer publishes", by_engineer)
+
+  replaces_older = bulletins.all_changes(before.bulletins, (number, was, now) => {
+    new = now else return true
+    was is not none or new.replaces.all(older => older < number and bulletins.has(older))
+  })
+
+  tx.guard_rule("a bulletin replaces only older ones", replaces_older)
 
   is_fixed = bulletins.all_old_rows(before.bulletins, _ => false)
   tx.guard_rule("a published bulletin is never changed", is_fixed)

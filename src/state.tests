@@ -117,3 +117,9 @@ test "a published bulletin is never changed" {
   expect not is_allowed(:engineer, state => state.bulletins.put(1, bulletin(`[{"model":"BRIO"}]`)))
   expect not is_allowed(:engineer, state => state.bulletins.remove(1))
 }
+
+test "a bulletin replaces only older ones" {
+  older = each(0, 1, 2, 3)
+  new = bulletin(`[{"model":"BRIO"}]`, replaces: [older])
+  expect is_allowed(:engineer, state => state.bulletins.put(2, new)) == (older == 1)
+}

@@ -1,0 +1,94 @@
+// Which machines a bulletin is in force for, once newer ones have replaced it for some.
+import ./hardware { FittedMachine }
+import ./reasons { explains, Reason, reason_for }
+import ./state { State }
+import ./targets { is_hit, Target }
+
+spec fn targets_of(state: State, number: Int) -> [Target] {
+  if state.bulletins.row(number) is some(bulletin) { bulletin.targets } else { [] }
+}
+
+spec fn covers(state: State, number: Int, machine: FittedMachine) -> Bool {
+  any target in targets_of(state, number) { is_hit(machine, target) }
+}
+
+spec fn replaces(state: State, newer: Int, older: Int) -> Bool {
+  newer > older and state.bulletins.row(newer) is some(bulletin) and bulletin.replaces.has(older)
+}
+
+// A replacement counts even where it has been replaced in its turn, or the oldest advice would
+// come back.
+pub spec fn is_in_force(state: State, number: Int, machine: FittedMachine) -> Bool {
+  covers(state, number, machine) and every newer: Int {
+    not (replaces(state, newer, number) and covers(state, newer, machine))
+  }
+}
+
+pub data InForce { machine: read FittedMachine, reason: Reason }
+
+// Returns those of `machines` that the bulletin is in force for.
+pub fn in_force(state: State, number: Int, machines: [FittedMachine]) -> List<InForce> {
+  claim every machine in machines {
+    if is_in_force(state, number, machine) {
+      any found in result { found.machine == machine }
+    }
+  }
+
+  claim every found in result {
+    machines.has(found.machine)
+      and is_in_force(state, number, found.machine)
+      and explains(found.reason, found.machine, targets_of(state, number))
+  }
+
+  bulletin = state.bulletins.get(number) else return []
+  replacing = replacing_targets(state, number)
+  machines.filter_map(machine => {
+    reason = try reason_for(machine, bulletin.targets)
+    if replacing.any(target => target.hits(machine)) { return none }
+    InForce { machine, reason }
+  })
+}
+
+// The targets of all the bulletins that replace this one.
+fn replacing_targets(state: State, number: Int) -> List<Target> {
+  claim every target in result {
+    any newer: Int {
+      replaces(state, newer, number) and targets_of(state, newer).has(target)
+    }
+  }
+
+  claim every newer: Int {
+    if replaces(state, newer, number) {
+      every target in targets_of(state, newer) { result.has(target) }
+    }
+  }
+
+  replacements = state.bulletins.all_with_key(it => it.replaces, number).to_list()
+  replacements
+    .filter(((newer, _)) => newer > number)
+    .flat_map(((_, bulletin)) => copy bulletin.targets)
+}
+
+// The bulletin is in force for the machine, or one that descends from it by replacements is.
+spec fn is_warned(state: State, number: Int, machine: FittedMachine) -> Bool {
+  decreases Int.max_value() - number
+
+  is_in_force(state, number, machine) or any newer: Int {
+    replaces(state, newer, number) and is_warned(state, newer, machine)
+  }
+}
+
+// However bulletins replace one another, a machine with a known fault is never left with no
+// warning.
+pub proof fn no_fault_goes_unwarned(state: State, number: Int, machine: FittedMachine) {
+  decreases Int.max_value() - number
+  claim if covers(state, number, machine) { is_warned(state, number, machine) }
+
+  prove every newer: Int {
+    if replaces(state, newer, number) and covers(state, newer, machine) {
+      is_warned(state, newer, machine)
+    }
+  } by {
+    no_fault_goes_unwarned(state, newer, machine)
+  }
+}
