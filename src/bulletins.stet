@@ -9,6 +9,7 @@ import ./state { Bulletin, database, Prose, Replaced, Targets, Title }
 
 pub fn add_routes(edit router: http.Router<Text>) {
   router.with(http.Options { max_body: 1 << 20 }, group => group.write("POST /bulletins", publish))
+  router.write("POST /bulletins/:number/withdraw", withdraw)
   router.read("GET /bulletins", list)
   router.read("GET /bulletins/:number", show)
 }
@@ -21,13 +22,14 @@ data BulletinResponse {
   targets: Targets,
   replaces: List<Int>,
   published_at: Moment,
+  withdrawn_at: Moment?,
 }
 
 BulletinResponse is Json { writes_null = true }
 
 fn describe(number: Int, bulletin: Bulletin) -> BulletinResponse {
-  Bulletin { title, fault, remedy, targets, replaces, published_at, .. } = bulletin
-  BulletinResponse { number, title, fault, remedy, targets, replaces, published_at }
+  Bulletin { title, fault, remedy, targets, replaces, published_at, withdrawn_at, .. } = bulletin
+  BulletinResponse { number, title, fault, remedy, targets, replaces, published_at, withdrawn_at }
 }
 
 data NewBulletin is Json {
@@ -60,6 +62,21 @@ fn publish(caller: Staff<Text>, request: Request, new: NewBulletin) -> Response 
     number = state.bulletins.size() + 1
     state.bulletins.insert(number, bulletin)
     Created(describe(number, bulletin)).respond()
+  })
+}
+
+// A bulletin that was aimed too widely can't be put right by a replacement, which ends it only
+// where the replacement itself applies.
+fn withdraw(caller: Staff<Text>, request: Request, number: Int) -> Response {
+  database.write(request, caller, (state, tx) => {
+    access.permit(tx.role, :publish)
+    var bulletin = error.found(state.bulletins.get(number))
+    if bulletin.withdrawn_at is none {
+      bulletin.withdrawn_at = tx.now
+      state.bulletins.put(number, bulletin)
+    }
+
+    http.json_of(200, describe(number, bulletin))
   })
 }
 

@@ -4,8 +4,13 @@ import ./reasons { explains, Reason, reason_for }
 import ./state { State }
 import ./targets { is_hit, Target }
 
+// A withdrawn bulletin is aimed at nothing, so those that it replaced come back.
 spec fn targets_of(state: State, number: Int) -> [Target] {
-  if state.bulletins.row(number) is some(bulletin) { bulletin.targets } else { [] }
+  if state.bulletins.row(number) is some(bulletin) and bulletin.withdrawn_at is none {
+    bulletin.targets
+  } else {
+    []
+  }
 }
 
 spec fn covers(state: State, number: Int, machine: FittedMachine) -> Bool {
@@ -41,6 +46,7 @@ pub fn in_force(state: State, number: Int, machines: [FittedMachine]) -> List<In
   }
 
   bulletin = state.bulletins.get(number) else return []
+  if bulletin.withdrawn_at is not none { return [] }
   replacing = replacing_targets(state, number)
   machines.filter_map(machine => {
     reason = try reason_for(machine, bulletin.targets)
@@ -65,7 +71,7 @@ fn replacing_targets(state: State, number: Int) -> List<Target> {
 
   replacements = state.bulletins.all_with_key(it => it.replaces, number).to_list()
   replacements
-    .filter(((newer, _)) => newer > number)
+    .filter(((newer, bulletin)) => newer > number and bulletin.withdrawn_at is none)
     .flat_map(((_, bulletin)) => copy bulletin.targets)
 }
 

@@ -114,3 +114,20 @@ test "a replaced bulletin comes back when its part leaves the machines that the 
     expect shown(people.ann).is_empty() and shown(people.bo) == ["1: SN-11"]
   })
 }
+
+test "withdrawing a replacement brings back what it replaced" with scenarios {
+  with_server(() => {
+    people = set_up()
+    people.publish(fan_9)
+    people.publish(`[{"model":"ARIA"}]`, replaces: [1])
+    expect people.shop.post("/bulletins/2/withdraw", "").status() == 403
+    expect shown(people.ann) == ["2: SN-10 SN-9"]
+
+    first = people.engineer.post("/bulletins/2/withdraw", "")
+    expect shown(people.ann) == ["1: SN-9"]
+
+    scenarios.wait(1m)
+    expect people.engineer.post("/bulletins/2/withdraw", "").body == first.body
+    expect people.engineer.post("/bulletins/3/withdraw", "").status() == 404
+  })
+}

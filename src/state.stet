@@ -68,6 +68,7 @@ pub data Bulletin {
   replaces: Replaced,
   published_by: Text,
   published_at: Moment,
+  withdrawn_at: Moment? = none,
 }
 
 pub data BulletinIndexes { replaces: store.Index<Int> }
@@ -224,6 +225,11 @@ fn bulletin_rules(before: State, after: State, edit tx: Tx) {
 
   tx.guard_rule("a bulletin replaces only older ones", replaces_older)
 
-  is_fixed = bulletins.all_old_rows(before.bulletins, _ => false)
-  tx.guard_rule("a published bulletin is never changed", is_fixed)
+  is_fixed = bulletins.all_changes(before.bulletins, (_, was, now) => {
+    published = was else return true
+    edited = now else return false
+    published.withdrawn_at is none and Bulletin { ..edited, withdrawn_at: none } == published
+  })
+
+  tx.guard_rule("a published bulletin is never changed, except to withdraw it for good", is_fixed)
 }

@@ -11,10 +11,15 @@ fn is_allowed(role: Role, make_edit: fn(edit State)) -> Bool {
   fit(edit before, 1, "SN-1")
   record_removal(edit before, "earlier", "P0")
   before.bulletins.put(1, bulletin(`[{"model":"ARIA"}]`))
+  before.bulletins.put(2, withdrawn())
   var after = copy before, tx = saved_state.fake_tx("ann", Moment.epoch(), role.rank)
   make_edit(edit after)
   saved_state.run_rules(before, after, edit tx)
   tx.broken_rule is none
+}
+
+fn withdrawn() -> Bulletin {
+  Bulletin { ..bulletin(`[{"model":"ARIA"}]`), withdrawn_at: Moment.epoch() }
 }
 
 fn own(edit state: State, number: Int, take owner: Text?) {
@@ -110,16 +115,18 @@ test "only a shop records a swap, and it's never changed" {
 
 test "only an engineer publishes" {
   (role, new) = (each(Role.all), bulletin(`[{"model":"BRIO"}]`))
-  expect is_allowed(role, state => state.bulletins.put(2, new)) == (role is :engineer)
+  expect is_allowed(role, state => state.bulletins.put(3, new)) == (role is :engineer)
 }
 
-test "a published bulletin is never changed" {
+test "a published bulletin is never changed, except to withdraw it for good" {
+  expect is_allowed(:engineer, state => state.bulletins.put(1, withdrawn()))
+  expect not is_allowed(:engineer, state => state.bulletins.put(2, bulletin(`[{"model":"ARIA"}]`)))
   expect not is_allowed(:engineer, state => state.bulletins.put(1, bulletin(`[{"model":"BRIO"}]`)))
   expect not is_allowed(:engineer, state => state.bulletins.remove(1))
 }
 
 test "a bulletin replaces only older ones" {
-  older = each(0, 1, 2, 3)
+  older = each(0..=4)
   new = bulletin(`[{"model":"BRIO"}]`, replaces: [older])
-  expect is_allowed(:engineer, state => state.bulletins.put(2, new)) == (older == 1)
+  expect is_allowed(:engineer, state => state.bulletins.put(3, new)) == (older is 1 | 2)
 }
