@@ -14,8 +14,22 @@ pub Code is Shown, FromText {
   fn read(text: Str) -> Code? { Code.of(text.upper_ascii()) }
 }
 
-// A machine's serial number, such as SN-00420.
-pub type Serial = distinct Text where is_serial(it)
+// A machine's serial number, such as SN-00420. Serial numbers compare by their numeric part, which
+// is kept beside the text so that testing a range doesn't parse anything. It's in two halves
+// because a table's key can't hold an i128.
+pub data Serial { high: Half, low: Half, label: Text }
+  where is_serial(label) and i128(high) * half_base + low == number_in(label)
+
+pub Serial is Ordered
+
+const half_base = 10_000_000_000_000_000
+pub type Half = Int where 0 <= it < half_base
+
+pub fn Serial.number(self) -> i128 {
+  claim result == numeric_part(self)
+
+  i128(@high) * half_base + @low
+}
 
 fn is_serial(text: Str) -> Bool { is_code(text) and text.size <= 32 and digit_runs(text) == 1 }
 
@@ -30,17 +44,23 @@ fn digit_runs(text: [u8]) -> Int {
 
 pub Serial is Shown, FromText {
   misfit = "must be up to 32 letters, digits, hyphens, underscores or dots, with one run of digits"
-  fn text(self) -> Text { Text(self) }
-  fn read(text: Str) -> Serial? { Serial.of(text.upper_ascii()) }
+  fn text(self) -> Text { @label }
+
+  fn read(text: Str) -> Serial? {
+    label = text.upper_ascii()
+    if not is_serial(label) { return none }
+    number = number_in(label)
+    Serial { high: Int(number / half_base), low: Int(number % half_base), label }
+  }
 }
 
-// The numeric part, by which serial numbers compare. Any 32 digits fit in an i128.
-pub fn Serial.number(self) -> i128 {
-  claim result == numeric_part(self)
+// A serial number has at most 32 digits, and those fit in an i128.
+fn number_in(label: [u8]) -> i128 {
+  claim result == digits_value(label)
 
   var number: i128 = 0
-  for at, byte in Text(self).bytes {
-    invariant number == digits_value(Text(self).bytes[..at])
+  for at, byte in label {
+    invariant number == digits_value(label[..at])
 
     if byte.is_digit() { number = number * 10 + i128(byte - '0') }
   }
@@ -48,7 +68,7 @@ pub fn Serial.number(self) -> i128 {
   number
 }
 
-pub spec fn numeric_part(serial: Serial) -> Int { digits_value(Text(serial).bytes) }
+pub spec fn numeric_part(serial: Serial) -> Int { digits_value(serial.label.bytes) }
 
 // The text's digits, read as a decimal number.
 spec fn digits_value(text: [u8]) -> Int {

@@ -17,3 +17,8 @@ test "a serial number's numeric part ignores its letters and leading zeros" (num
 test "the longest serial number keeps every digit" {
   expect Serial.read("9".repeat(32)) is some(serial) and "{serial.number()}" == "9".repeat(32)
 }
+
+test "serial numbers sort by their numeric part" {
+  labels = ["Z9", "A10", "B10", "9".repeat(16), "1" + "0".repeat(16)]
+  expect labels.filter_map(label => Serial.read(label)).is_sorted()
+}

@@ -4,12 +4,12 @@ import json
 import server/scenarios { kill, start, TestClient }
 import ./scenes { draft, hire, shown, sign_up, with_server }
 
-// The numbers sort one way as numbers and another as text. The serials are in the order of a reply.
+// The numbers sort one way as numbers and another as text. The rows are in the order of a reply.
 table Computer | serial: Str | number: Int | model: Str {
-  ten          | "SN-10"     | 10          | "ARIA"
-  hundred      | "SN-100"    | 100         | "BRIO"
   nine         | "SN-9"      | 9           | "ARIA"
+  ten          | "SN-10"     | 10          | "ARIA"
   eleven       | "Z011"      | 11          | "BRIO"
+  hundred      | "SN-100"    | 100         | "BRIO"
 }
 
 table Piece | kind: Str | batch: Str {

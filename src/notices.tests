@@ -44,7 +44,7 @@ test "an owner is shown only their own bulletins, with the machines and the reas
     people.publish(`[{"model":"ARIA"}]`)
     people.publish(`[{"model":"CORO"}]`)
     people.publish(`[{"serials":{"from":"SN-10","to":"SN-11"}}]`)
-    expect shown(people.ann) == ["3: SN-10", "1: SN-10 SN-9"]
+    expect shown(people.ann) == ["3: SN-10", "1: SN-9 SN-10"]
     expect shown(people.bo) == ["3: SN-11"]
 
     reply = people.bo.get("/my/bulletins")
@@ -121,7 +121,7 @@ test "withdrawing a replacement brings back what it replaced" with scenarios {
     people.publish(fan_9)
     people.publish(`[{"model":"ARIA"}]`, replaces: [1])
     expect people.shop.post("/bulletins/2/withdraw", "").status() == 403
-    expect shown(people.ann) == ["2: SN-10 SN-9"]
+    expect shown(people.ann) == ["2: SN-9 SN-10"]
 
     first = people.engineer.post("/bulletins/2/withdraw", "")
     expect shown(people.ann) == ["1: SN-9"]
