@@ -1,4 +1,5 @@
 // Which machines a bulletin is in force for, once newer ones have replaced it for some.
+import ./fleet { Fleet }
 import ./hardware { FittedMachine }
 import ./reasons { explains, Reason, reason_for }
 import ./state { State }
@@ -31,27 +32,28 @@ pub spec fn is_in_force(state: State, number: Int, machine: FittedMachine) -> Bo
 
 pub data InForce { machine: read FittedMachine, reason: Reason }
 
-// Returns those of `machines` that the bulletin is in force for.
-pub fn in_force(state: State, number: Int, machines: [FittedMachine]) -> List<InForce> {
-  claim every machine in machines {
+// Returns those of the fleet's machines that the bulletin is in force for.
+pub fn in_force(state: State, number: Int, fleet: Fleet) -> List<InForce> {
+  claim every machine in fleet.machines {
     if is_in_force(state, number, machine) {
       any found in result { found.machine == machine }
     }
   }
 
   claim every found in result {
-    machines.has(found.machine)
+    fleet.machines.has(found.machine)
       and is_in_force(state, number, found.machine)
       and explains(found.reason, found.machine, targets_of(state, number))
   }
 
   bulletin = state.bulletins.get(number) else return []
   if bulletin.withdrawn_at is not none { return [] }
+  if not bulletin.targets.any(target => fleet.is_hit_by(target)) { return [] }
+
   replacing = replacing_targets(state, number)
-  machines.filter_map(machine => {
-    reason = try reason_for(machine, bulletin.targets)
+  fleet.machines.filter_map(machine => {
     if replacing.any(target => target.hits(machine)) { return none }
-    InForce { machine, reason }
+    InForce { machine, reason: try reason_for(machine, bulletin.targets) }
   })
 }
 

@@ -8,9 +8,9 @@ fn range(from: Int, to: Int) -> Text {
 fn coverage_of(bulletins: [state.Bulletin]) -> List<Text> {
   var state = State {}
   for at, published in bulletins { state.bulletins.insert(at + 1, published) }
-  machines = List.filled_by(6, at => machine("{at + 1}", "ARIA"))
+  six = Fleet(List.filled_by(6, at => machine("{at + 1}", "ARIA")))
   List.filled_by(bulletins.size, at => {
-    in_force(state, at + 1, machines).map(found => "{found.machine.serial}").join("")
+    in_force(state, at + 1, six).map(found => "{found.machine.serial}").join("")
   })
 }
 

@@ -4,7 +4,7 @@ import server/http { Request, SignedIn }
 import server/verbs { Verbs }
 import ./access
 import ./coverage { InForce }
-import ./hardware { FittedMachine }
+import ./fleet { Fleet }
 import ./labels { Code, Serial }
 import ./paging { Paging }
 import ./reasons { Reason }
@@ -31,7 +31,7 @@ data NoticesResponse { bulletins: List<Notice>, next: Text? }
 NoticesResponse is Json { writes_null = true }
 
 fn list_own(caller: SignedIn<Text>, request: Request, wanted: Paging) -> NoticesResponse {
-  database.read(request, state => notices(state, state.fleet(caller.id), wanted))
+  database.read(request, state => notices(state, Fleet(state.owned_by(caller.id)), wanted))
 }
 
 fn list_for_machine(
@@ -41,24 +41,24 @@ fn list_for_machine(
   wanted: Paging,
 ) -> NoticesResponse {
   database.read(request, state => {
-    notices(state, [state.fitted(serial, access.machine(state, caller, serial))], wanted)
+    notices(state, Fleet([state.fitted(serial, access.machine(state, caller, serial))]), wanted)
   })
 }
 
 // The list is worked out on each request, so there's nothing for a swap or a sale to leave stale.
-fn notices(state: State, machines: [FittedMachine], wanted: Paging) -> NoticesResponse {
+fn notices(state: State, fleet: Fleet, wanted: Paging) -> NoticesResponse {
   newest_first = state.bulletins.all().reversed()
   page = newest_first.page(
     wanted.from,
     wanted.limit,
-    (number, bulletin) => notice(state, number, bulletin, machines),
+    (number, bulletin) => notice(state, number, bulletin, fleet),
   )
   NoticesResponse { bulletins: page.items, next: page.next }
 }
 
-// Returns none if the bulletin is in force for none of the machines.
-fn notice(state: State, number: Int, bulletin: Bulletin, machines: [FittedMachine]) -> Notice? {
-  affected = coverage.in_force(state, number, machines).map((InForce { machine, reason }) => {
+// Returns none if the bulletin is in force for none of the fleet's machines.
+fn notice(state: State, number: Int, bulletin: Bulletin, fleet: Fleet) -> Notice? {
+  affected = coverage.in_force(state, number, fleet).map((InForce { machine, reason }) => {
     Affected {
       serial: machine.serial,
       model: machine.model,

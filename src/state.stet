@@ -100,7 +100,7 @@ pub fn State.fitted(self, serial: Serial, machine: Machine) -> FittedMachine {
   FittedMachine { serial, model: machine.model, parts }
 }
 
-pub fn State.fleet(self, owner: Str) -> List<FittedMachine> {
+pub fn State.owned_by(self, owner: Str) -> List<FittedMachine> {
   owned = @machines.all_with_key(it => it.owner, owner).to_list()
   owned.map(((serial, machine)) => @fitted(serial, machine))
 }
