@@ -1,6 +1,6 @@
 // The routes that list the bulletins in force for an owner's machines, or for one machine.
 import json { Json }
-import server/http { Request, SignedIn }
+import server/http { Request, Response, SignedIn }
 import server/verbs { Verbs }
 import ./access
 import ./coverage { InForce }
@@ -11,7 +11,8 @@ import ./reasons { Reason }
 import ./state { Bulletin, database, State }
 
 pub fn add_routes(edit router: http.Router<Text>) {
-  router.read("GET /my/bulletins", list_own)
+  // The largest fleet, with every part suspect, needs more than a request's usual memory.
+  router.with(http.Options { memory: 1 << 30 }, group => group.read("GET /my/bulletins", list_own))
   router.read("GET /machines/:serial/bulletins", list_for_machine)
 }
 
@@ -30,7 +31,7 @@ data Notice {
 data NoticesResponse { bulletins: List<Notice>, next: Text? }
 NoticesResponse is Json { writes_null = true }
 
-fn list_own(caller: SignedIn<Text>, request: Request, wanted: Paging) -> NoticesResponse {
+fn list_own(caller: SignedIn<Text>, request: Request, wanted: Paging) -> Response {
   database.read(request, state => notices(state, Fleet(state.owned_by(caller.id)), wanted))
 }
 
@@ -39,21 +40,24 @@ fn list_for_machine(
   request: Request,
   serial: Serial,
   wanted: Paging,
-) -> NoticesResponse {
+) -> Response {
   database.read(request, state => {
     notices(state, Fleet([state.fitted(serial, access.machine(state, caller, serial))]), wanted)
   })
 }
 
 // The list is worked out on each request, so there's nothing for a swap or a sale to leave stale.
-fn notices(state: State, fleet: Fleet, wanted: Paging) -> NoticesResponse {
+fn notices(state: State, fleet: Fleet, wanted: Paging) -> Response {
   newest_first = state.bulletins.all().reversed()
   page = newest_first.page(
     wanted.from,
     wanted.limit,
     (number, bulletin) => notice(state, number, bulletin, fleet),
   )
-  NoticesResponse { bulletins: page.items, next: page.next }
+
+  // A long reply is encoded here, inside the read, so that other requests get their turns
+  // meanwhile.
+  http.json_of(200, NoticesResponse { bulletins: page.items, next: page.next })
 }
 
 // Returns none if the bulletin is in force for none of the fleet's machines.

@@ -1,0 +1,123 @@
+// Runs the built server at its limits, on real sockets and files: the largest fleet, with every
+// part suspect, behind thousands of other bulletins. It starts in an empty folder, with the
+// program's path in PROGRAM and its address in URL.
+import exec
+import json { Json }
+import settings
+import tasks
+import web
+
+const machine_count = 10_000
+const parts_per_machine = 100
+const other_bulletins = 2_000
+
+data Login is Json { name: Text, password: Text = "a long password" }
+data Session is Json { token: Text }
+data Part is Json { id: Text, kind: Text = "DISK", batch: Text = "B1" }
+data Machine is Json { serial: Text, model: Text = "ARIA", owner: Text = "ann", parts: List<Part> }
+data Batch is Json { kind: Text = "DISK", batch: Text }
+data Range is Json { from: Text, to: Text }
+data Target is Json { serials: Range? = none, part: Batch? = none }
+
+data Bulletin is Json {
+  title: Text = "Disk fails",
+  fault: Text = "It stops.",
+  remedy: Text = "Replace it.",
+  targets: List<Target>,
+  replaces: List<Int> = [],
+}
+
+data Affected is Json { serial: Text }
+data Notice is Json { number: Int, machines: List<Affected> }
+data Page is Json { bulletins: List<Notice>, next: Text? }
+
+// Starts the server, and waits until it says that it's ready.
+fn start() -> exec.Child {
+  program = settings.program("PROGRAM") else panic("PROGRAM isn't set")
+  options = exec.Start {
+    output: :pipe,
+    settings: [
+      exec.EnvVar { name: "ADMIN_NAME", value: "boss" },
+      exec.EnvVar { name: "ADMIN_PASSWORD", value: "a long password" },
+    ],
+    overrides: exec.any_environment(),
+  }
+
+  :started(server) = exec.start(program, options) else panic("the server didn't start")
+  if Exec.stream(server, :output)?.next() is none { panic("the server didn't start") }
+  server
+}
+
+fn enter(path: Url, name: Str) -> web.Client {
+  url = settings.url("URL") else panic("URL isn't set")
+  var client = web.Client { site: web.site(url), timeout: 60s }
+  session = client.post_json<Session>(path, json.encode(Login { name }))
+  client.auth = web.bearer_from_secret(copy session.token, url)
+  client
+}
+
+fn hire(role: Str) -> web.Client {
+  client = enter("/join", role)
+  body = json.object().put("role", role).finish()
+  _ = enter("/login", "boss")
+    .request("/members/{role}/role", web.Request { method: "PUT", body: :json(body) })
+  client
+}
+
+fn register_fleet(registrar: web.Client) {
+  _ = tasks.map_index(machine_count, 16, n => {
+    parts = List.filled_by(parts_per_machine, i => Part { id: "P{n}-{i}" })
+    _ = registrar.post("/machines", :json(json.encode(Machine { serial: "SN-{n}", parts })))
+  })
+}
+
+fn publish(engineer: web.Client, bulletin: Bulletin) {
+  _ = engineer.post("/bulletins", :json(json.encode(bulletin)))
+}
+
+// Bulletin 1 is about every part, and the last one replaces it for SN-0 to SN-999.
+fn publish_all(engineer: web.Client) {
+  publish(engineer, Bulletin { targets: [Target { part: Batch { batch: "B1" } }] })
+  _ = tasks.map_index(other_bulletins, 16, n => {
+    beyond = Target { serials: Range { from: "{machine_count + n}", to: "99999" } }
+    publish(engineer, Bulletin { targets: [beyond, Target { part: Batch { batch: "C{n}" } }] })
+  })
+
+  largest = Bulletin {
+    title: "🔥".repeat(200),
+    fault: "🔥".repeat(20_000),
+    remedy: "🔥".repeat(20_000),
+    targets: List.filled_by(1_000, n => Target { serials: Range { from: "{n}", to: "{n}" } }),
+    replaces: List.filled_by(100, n => n + 1),
+  }
+
+  publish(engineer, largest)
+}
+
+// Each of the owner's bulletins, as its number and how many machines it's for.
+fn list(owner: web.Client) -> List<(Int, Int)> {
+  var found = List<(Int, Int)>(), cursor = ""
+  loop {
+    began = Clock.monotonic()
+    reply = owner.request("/my/bulletins?from={cursor}", web.Request { max_body: 1 << 28 })
+    Log.line("a page of {reply.body.size} bytes took {Clock.monotonic() - began}")
+    page = json.decode<Page>(reply.body)
+    for notice in page.bulletins { found.push((notice.number, notice.machines.size)) }
+    cursor = page.next else return found
+  }
+}
+
+fn main() {
+  var server = start()
+  owner = enter("/join", "ann")
+  register_fleet(hire("registrar"))
+  publish_all(hire("engineer"))
+
+  _ = exec.stop(server, :kill, 0s)
+  server = start()
+  if list(owner) != [(other_bulletins + 2, 1_000), (1, machine_count - 1_000)] {
+    panic("the owner's list is wrong")
+  }
+
+  if exec.stop(server, :term, 30s) is not :exited(0) { panic("the server didn't stop cleanly") }
+}
