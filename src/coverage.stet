@@ -6,7 +6,7 @@ import ./state { State }
 import ./targets { is_hit, Target }
 
 // A withdrawn bulletin is aimed at nothing, so those that it replaced come back.
-spec fn targets_of(state: State, number: Int) -> [Target] {
+pub spec fn targets_of(state: State, number: Int) -> [Target] {
   if state.bulletins.row(number) is some(bulletin) and bulletin.withdrawn_at is none {
     bulletin.targets
   } else {

@@ -3,11 +3,11 @@ import json { Json }
 import server/http { Request, Response, SignedIn }
 import server/verbs { Verbs }
 import ./access
-import ./coverage { InForce }
+import ./coverage { InForce, is_in_force, targets_of }
 import ./fleet { Fleet }
 import ./labels { Code, Serial }
 import ./paging { Paging }
-import ./reasons { Reason }
+import ./reasons { explains, Reason }
 import ./state { Bulletin, database, State }
 
 pub fn add_routes(edit router: http.Router<Text>) {
@@ -62,7 +62,23 @@ fn notices(state: State, fleet: Fleet, wanted: Paging) -> Response {
 
 // Returns none if the bulletin is in force for none of the fleet's machines.
 fn notice(state: State, number: Int, bulletin: Bulletin, fleet: Fleet) -> Notice? {
-  affected = coverage.in_force(state, number, fleet).map((InForce { machine, reason }) => {
+  claim every machine in fleet.machines {
+    if is_in_force(state, number, machine) {
+      result is some(shown) and any affected in shown.machines { affected.serial == machine.serial }
+    }
+  }
+
+  claim if result is some(shown) {
+    shown.number == number and shown.machines.size > 0 and every affected in shown.machines {
+      any machine in fleet.machines {
+        machine.serial == affected.serial
+          and is_in_force(state, number, machine)
+          and explains(affected.matched, machine, targets_of(state, number))
+      }
+    }
+  }
+
+  machines = coverage.in_force(state, number, fleet).map((InForce { machine, reason }) => {
     Affected {
       serial: machine.serial,
       model: machine.model,
@@ -71,7 +87,7 @@ fn notice(state: State, number: Int, bulletin: Bulletin, fleet: Fleet) -> Notice
     }
   })
 
-  if affected.is_empty() { return none }
+  if machines.is_empty() { return none }
   Bulletin { title, fault, remedy, published_at, .. } = bulletin
-  Notice { number, title, fault, remedy, published_at, machines: affected }
+  Notice { number, title, fault, remedy, published_at, machines }
 }

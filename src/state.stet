@@ -94,13 +94,50 @@ pub State is store.Tables
 
 pub const database = saved_state.Database<State>.new()
 
+// `fitted` has all the parts that are now recorded in the machine, and no others.
+spec fn is_fitted_as(
+  state: State,
+  serial: Serial,
+  machine: Machine,
+  fitted: FittedMachine,
+) -> Bool {
+  fitted.serial == serial
+    and fitted.model == machine.model
+    and (every part in fitted.parts {
+      state.parts.row(part.id) is some(record)
+        and record.machine == some(serial)
+        and record.kind == part.kind
+        and record.batch == part.batch
+    })
+    and (every id: Code {
+      if state.parts.row(id) is some(record) and record.machine == some(serial) {
+        any part in fitted.parts { part.id == id }
+      }
+    })
+}
+
 pub fn State.fitted(self, serial: Serial, machine: Machine) -> FittedMachine {
+  claim is_fitted_as(self, serial, machine, result)
+
   records = @parts.all_with_key(it => it.machine, serial).to_list()
   parts = records.map(((id, record)) => Part { id, kind: record.kind, batch: record.batch })
   FittedMachine { serial, model: machine.model, parts }
 }
 
 pub fn State.owned_by(self, owner: Str) -> List<FittedMachine> {
+  claim every fitted in result {
+    @machines.row(fitted.serial) is some(machine)
+      and machine.owner is some(id)
+      and id == owner
+      and is_fitted_as(self, fitted.serial, machine, fitted)
+  }
+
+  claim every serial: Serial {
+    if @machines.row(serial) is some(machine) and machine.owner is some(id) and id == owner {
+      any fitted in result { fitted.serial == serial }
+    }
+  }
+
   owned = @machines.all_with_key(it => it.owner, owner).to_list()
   owned.map(((serial, machine)) => @fitted(serial, machine))
 }
