@@ -44,8 +44,14 @@ fn publish(caller: Staff<Text>, request: Request, new: NewBulletin) -> Response 
   database.write(request, caller, (state, tx) => {
     access.permit(tx.role, :publish)
     NewBulletin { title, fault, remedy, targets, replaces } = new
+
+    // People quote these numbers, and guessing one gives nothing away.
+    number = state.bulletins.size() + 1
     for older in replaces {
-      error.check(state.bulletins.has(older), "There's no bulletin {older} to replace.")
+      error.check(
+        older < number and state.bulletins.has(older),
+        "There's no bulletin {older} to replace.",
+      )
     }
 
     bulletin = Bulletin {
@@ -58,8 +64,6 @@ fn publish(caller: Staff<Text>, request: Request, new: NewBulletin) -> Response 
       published_at: tx.now,
     }
 
-    // People quote these numbers, and guessing one gives nothing away.
-    number = state.bulletins.size() + 1
     state.bulletins.insert(number, bulletin)
     Created(describe(number, bulletin)).respond()
   })

@@ -34,7 +34,7 @@ fn register(caller: Staff<Text>, request: Request, new: NewMachine) -> Response 
 
     machine = Machine { model: new.model, owner: owner_named(tx, new.owner) }
     state.machines.insert(new.serial, machine)
-    for part in new.parts { _ = state.add_part(part, new.serial) }
+    state.add_parts(new.parts, new.serial)
     Created(state.fitted(new.serial, machine)).respond()
   })
 }

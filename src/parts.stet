@@ -24,7 +24,9 @@ fn describe(id: Code, record: PartRecord) -> PartResponse {
 fn register_spare(caller: Staff<Text>, request: Request, part: Part) -> Response {
   database.write(request, caller, (state, tx) => {
     access.permit(tx.role, :add_spare)
-    Created(describe(part.id, state.add_part(part, none))).respond()
+    state.add_parts([part], none)
+    Created(PartResponse { id: part.id, kind: part.kind, batch: part.batch, machine: none })
+      .respond()
   })
 }
 

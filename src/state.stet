@@ -2,7 +2,7 @@
 import error
 import server/saved_state { Tx }
 import server/store
-import ./access { Role }
+import ./changes
 import ./hardware { FittedMachine, Part }
 import ./labels { Code, Serial }
 import ./targets { Target }
@@ -142,21 +142,50 @@ pub fn State.owned_by(self, owner: Str) -> List<FittedMachine> {
   owned.map(((serial, machine)) => @fitted(serial, machine))
 }
 
-pub fn State.add_part(edit self, part: Part, take machine: Serial?) -> PartRecord {
-  if @parts.has(part.id) {
-    fail error.conflict("A part with that id is already registered.", code: "part_taken")
-  }
+// Registers new parts, in a machine or as spares.
+pub fn State.add_parts(edit self, new: [Part], machine: Serial?) {
+  claim identical(self, State { ..old self, parts: @parts })
+  claim only_adds_parts(old self, self, machine)
 
-  record = PartRecord { kind: part.kind, batch: part.batch, machine }
-  @parts.insert(part.id, record)
-  record
+  for part in new {
+    invariant only_adds_parts(old self, self, machine)
+
+    if @parts.has(part.id) {
+      fail error.conflict("A part with that id is already registered.", code: "part_taken")
+    }
+
+    @parts.insert(part.id, PartRecord { kind: part.kind, batch: part.batch, machine })
+  }
+}
+
+spec fn only_adds_parts(before: State, after: State, machine: Serial?) -> Bool {
+  every id: Code {
+    after.parts.row(id) == before.parts.row(id)
+      or (before.parts.row(id) is none
+        and after.parts.row(id) is some(added)
+        and added.machine == machine)
+  }
 }
 
 // A member's machines stay in the register after they leave, with no owner. The library calls this
 // as that member.
 pub fn State.remove_member(edit self, edit tx: Tx, _member_id: Str) {
+  claim identical(self, State { ..old self, machines: @machines })
+  claim only_disowns(old self, self, tx.user_id)
+
   for serial in @machines.all_with_key(it => it.owner, tx.user_id).keys() {
+    invariant only_disowns(old self, self, tx.user_id)
+
     _ = @machines.update(serial, machine => { machine.owner = none })
+  }
+}
+
+spec fn only_disowns(before: State, after: State, member: Text) -> Bool {
+  every serial: Serial {
+    after.machines.row(serial) == before.machines.row(serial)
+      or (before.machines.row(serial) is some(was)
+        and was.owner == some(member)
+        and after.machines.row(serial) == some(Machine { ..was, owner: none }))
   }
 }
 
@@ -167,106 +196,62 @@ pub State is saved_state.Stored {
     // A new table won't compile until it's listed here.
     State { machines: _, parts: _, swaps: _, bulletins: _ } = after
 
-    machine_rules(before, after, edit tx)
-    part_rules(before, after, edit tx)
-    swap_rules(before, after, edit tx)
-    bulletin_rules(before, after, edit tx)
+    nothing_removed =
+      tx.keeps_rule("a machine or a part is never removed", changes.remove_nothing(before, after))
+    proved require nothing_removed
+
+    machine_rights = tx.keeps_rule(
+      "only a registrar changes a machine, though its owner may give it up",
+      changes.may_edit_machines(before, after, tx.user_id, tx.role),
+    )
+    proved require machine_rights
+
+    part_rights = tx.keeps_rule(
+      "only a registrar describes a part, though a shop may add a spare",
+      changes.may_describe_parts(before, after, tx.role),
+    )
+    proved require part_rights
+
+    places_exist = tx.keeps_rule(
+      "a part is fitted only in a registered machine",
+      changes.fit_known_machines(before, after),
+    )
+    proved require places_exist
+
+    tx.guard_rule("a part moves only by a swap", changes.record_moves(before, after))
+
+    swap_rights = tx.keeps_rule(
+      "only a shop records a swap, and it's never changed",
+      changes.may_add_swaps(before, after, tx.role),
+    )
+    proved require swap_rights
+
+    bulletin_rights =
+      tx.keeps_rule("only an engineer publishes", changes.may_publish(before, after, tx.role))
+    proved require bulletin_rights
+
+    replaces_older = tx.keeps_rule(
+      "a bulletin replaces only older ones",
+      changes.replace_only_older(before, after),
+    )
+    proved require replaces_older
+
+    bulletins_fixed = tx.keeps_rule(
+      "a published bulletin is never changed, except to withdraw it for good",
+      changes.keep_bulletins(before, after),
+    )
+    proved require bulletins_fixed
+
+    // A request may go over a quota, and then gets 409 with the message.
+    tx.guard_rule(
+      "a member owns at most 10,000 machines",
+      changes.fit_fleet_quota(before, after),
+      message: "That member already owns 10,000 machines.",
+    )
+    tx.guard_rule(
+      "a machine has at most 100 parts",
+      changes.fit_part_quota(before, after),
+      message: "A machine can't have more than 100 parts.",
+    )
   }
-}
-
-fn machine_rules(before: State, after: State, edit tx: Tx) {
-  machines = after.machines
-  machines_stay = machines.all_changes(before.machines, (_, _, machine) => machine is not none)
-  tx.guard_rule("a machine is never removed", machines_stay)
-
-  by_registrar = machines.all_changes(before.machines, (_, was, now) => {
-    is_given_up = was?.owner == some(tx.user_id) and now?.owner is none and now?.model == was?.model
-    tx.role == Role.registrar.rank or is_given_up
-  })
-
-  tx.guard_rule("only a registrar changes a machine, though its owner may give it up", by_registrar)
-
-  fleets_fit = machines.all_new_values(
-    before.machines,
-    machine => machine.owner,
-    owner => {
-      machines.count_by(it => it.owner, owner else return true) <= 10_000
-    },
-  )
-
-  tx.guard_rule(
-    "a member owns at most 10,000 machines",
-    fleets_fit,
-    message: "That member already owns 10,000 machines.",
-  )
-}
-
-fn part_rules(before: State, after: State, edit tx: Tx) {
-  parts = after.parts
-  parts_stay = parts.all_changes(before.parts, (_, _, part) => part is not none)
-  tx.guard_rule("a part is never removed", parts_stay)
-
-  by_right_role = parts.all_changes(before.parts, (_, was, now) => {
-    is_new_spare = was is none and now?.machine is none
-    is_same_part = was?.kind == now?.kind and was?.batch == now?.batch
-    is_same_part or tx.role == Role.registrar.rank or (tx.role == Role.shop.rank and is_new_spare)
-  })
-
-  tx.guard_rule("only a registrar describes a part, though a shop may add a spare", by_right_role)
-
-  machine_exists = parts.all_new_values(
-    before.parts,
-    part => part.machine,
-    serial => { after.machines.has(serial else return true) },
-  )
-
-  tx.guard_rule("a part is fitted only in a registered machine", machine_exists)
-
-  parts_fit = parts.all_new_values(
-    before.parts,
-    part => part.machine,
-    serial => {
-      parts.count_by(it => it.machine, serial else return true) <= 100
-    },
-  )
-
-  tx.guard_rule(
-    "a machine has at most 100 parts",
-    parts_fit,
-    message: "A machine can't have more than 100 parts.",
-  )
-}
-
-fn swap_rules(before: State, after: State, edit tx: Tx) {
-  moves_are_recorded = after.parts.all_changes(before.parts, (id, was, now) => {
-    is_recorded = after.swaps.count_by(it => it.part, id) > before.swaps.count_by(it => it.part, id)
-    was is none or was?.machine == now?.machine or is_recorded
-  })
-
-  tx.guard_rule("a part moves only by a swap", moves_are_recorded)
-
-  only_added =
-    after.swaps.all_changes(before.swaps, (_, was, _) => was is none and tx.role == Role.shop.rank)
-  tx.guard_rule("only a shop records a swap, and it's never changed", only_added)
-}
-
-fn bulletin_rules(before: State, after: State, edit tx: Tx) {
-  bulletins = after.bulletins
-  by_engineer = bulletins.all_changes(before.bulletins, (_, _, _) => tx.role == Role.engineer.rank)
-  tx.guard_rule("only an engineer publishes", by_engineer)
-
-  replaces_older = bulletins.all_changes(before.bulletins, (number, was, now) => {
-    new = now else return true
-    was is not none or new.replaces.all(older => older < number and bulletins.has(older))
-  })
-
-  tx.guard_rule("a bulletin replaces only older ones", replaces_older)
-
-  is_fixed = bulletins.all_changes(before.bulletins, (_, was, now) => {
-    published = was else return true
-    edited = now else return false
-    published.withdrawn_at is none and Bulletin { ..edited, withdrawn_at: none } == published
-  })
-
-  tx.guard_rule("a published bulletin is never changed, except to withdraw it for good", is_fixed)
 }

@@ -1,6 +1,7 @@
 // These tests break each rule in `State.rules` on purpose. The routes never do, so nothing else
 // would notice if a rule were weakened or removed.
 import ./samples { bulletin, code, serial }
+import ./access { Role }
 
 // Returns whether the rules let Ann make this edit in this role. She owns SN-1, which has the
 // part P1, and Bo owns SN-2.

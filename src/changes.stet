@@ -1,0 +1,83 @@
+// The tests that `State.rules` puts to every change. Each looks only at the rows that differ
+// between `before` and `after`.
+import ./access { Role }
+import ./state { Bulletin, State }
+
+pub fn remove_nothing(before: State, after: State) -> Bool {
+  after.machines.all_changes(before.machines, (_, _, machine) => machine is not none)
+    and after.parts.all_changes(before.parts, (_, _, part) => part is not none)
+}
+
+pub fn may_edit_machines(before: State, after: State, member: Str, rank: Int) -> Bool {
+  after.machines.all_changes(before.machines, (_, was, now) => {
+    was_theirs = was?.owner is some(owner) and owner == member
+    is_given_up = was_theirs and now?.owner is none and now?.model == was?.model
+    rank == Role.registrar.rank or is_given_up
+  })
+}
+
+pub fn may_describe_parts(before: State, after: State, rank: Int) -> Bool {
+  after.parts.all_changes(before.parts, (_, was, now) => {
+    is_new_spare = was is none and now?.machine is none
+    is_same_part = was?.kind == now?.kind and was?.batch == now?.batch
+    is_same_part or rank == Role.registrar.rank or (rank == Role.shop.rank and is_new_spare)
+  })
+}
+
+pub fn fit_known_machines(before: State, after: State) -> Bool {
+  after.parts.all_new_values(
+    before.parts,
+    part => part.machine,
+    serial => { after.machines.has(serial else return true) },
+  )
+}
+
+pub fn record_moves(before: State, after: State) -> Bool {
+  after.parts.all_changes(before.parts, (id, was, now) => {
+    is_recorded = after.swaps.count_by(it => it.part, id) > before.swaps.count_by(it => it.part, id)
+    was is none or was?.machine == now?.machine or is_recorded
+  })
+}
+
+pub fn may_add_swaps(before: State, after: State, rank: Int) -> Bool {
+  after.swaps.all_changes(before.swaps, (_, was, _) => was is none and rank == Role.shop.rank)
+}
+
+pub fn may_publish(before: State, after: State, rank: Int) -> Bool {
+  after.bulletins.all_changes(before.bulletins, (_, _, _) => rank == Role.engineer.rank)
+}
+
+pub fn replace_only_older(before: State, after: State) -> Bool {
+  after.bulletins.all_changes(before.bulletins, (number, was, now) => {
+    new = now else return true
+    was is not none or new.replaces.all(older => older < number and after.bulletins.has(older))
+  })
+}
+
+pub fn keep_bulletins(before: State, after: State) -> Bool {
+  after.bulletins.all_changes(before.bulletins, (_, was, now) => {
+    published = was else return true
+    edited = now else return false
+    published.withdrawn_at is none and Bulletin { ..edited, withdrawn_at: none } == published
+  })
+}
+
+pub fn fit_fleet_quota(before: State, after: State) -> Bool {
+  after.machines.all_new_values(
+    before.machines,
+    machine => machine.owner,
+    owner => {
+      after.machines.count_by(it => it.owner, owner else return true) <= 10_000
+    },
+  )
+}
+
+pub fn fit_part_quota(before: State, after: State) -> Bool {
+  after.parts.all_new_values(
+    before.parts,
+    part => part.machine,
+    serial => {
+      after.parts.count_by(it => it.machine, serial else return true) <= 100
+    },
+  )
+}
