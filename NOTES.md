@@ -22,3 +22,25 @@
 5. The reason that I'm given is true of my machine, and names each suspect part in it.
 6. No other customer sees my machines.
 7. Only engineers publish, only shops move parts, and what they've recorded is never lost.
+
+## Other rules
+- Labels (serial numbers, models, kinds, batches and part ids) ignore case, and are shown in capitals.
+  They have letters, digits, hyphens, underscores and dots: up to 64, or 32 in a serial number.
+- A serial number is unique across all models, and a part's id across all kinds. SN-7 and SN-007 are
+  different machines, though any range has both or neither. Machines are listed in numeric order.
+- A range can't end before it starts.
+- A replacement covers a machine as it's now fitted, so a swap can bring the older bulletin back.
+- A replacement still counts where it has been replaced in its turn. If C replaces B and B replaces A,
+  then C doesn't end A for a machine that B misses, unless C lists A too.
+- A withdrawn bulletin covers nothing, so what it replaced comes back.
+- A bulletin isn't marked as done for a machine. One about a part ends when the part is taken out, and
+  one about a model or a range lasts until it's replaced or withdrawn.
+- A swap is refused with 409 unless its parts are recorded where it says. A part that's taken out
+  becomes a spare. A swap takes effect when it's recorded, and a wrong one is put right by another.
+- Any shop may record a swap on any machine. A member has one role, and staff may own machines too.
+- If several of a bulletin's ranges hit a machine, its reason gives the first.
+- Someone else's machine gets 404. A member who leaves gives up their machines, which stay registered.
+- An admin is added only by ADMIN_NAME and ADMIN_PASSWORD.
+- A member owns at most 10,000 machines, and a machine has at most 100 parts. A bulletin has at most
+  1,000 targets, and replaces at most 100 others. Its title has up to 200 characters, and its fault and
+  its remedy up to 20,000 each. A body has up to 64 KiB, or 1 MiB for a bulletin.
