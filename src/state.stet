@@ -148,8 +148,6 @@ pub fn State.add_parts(edit self, new: [Part], machine: Serial?) {
   claim only_adds_parts(old self, self, machine)
 
   for part in new {
-    invariant only_adds_parts(old self, self, machine)
-
     if @parts.has(part.id) {
       fail error.conflict("A part with that id is already registered.", code: "part_taken")
     }
