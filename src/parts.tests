@@ -1,5 +1,5 @@
 import server/scenarios
-import ./scenes { hire, sign_up, with_server }
+import ./scenes { draft, hire, shown, sign_up, with_server }
 
 const machine =
   `{"serial":"SN-1","model":"ARIA","owner":"ann","parts":[{"id":"P1","kind":"FAN","batch":"B1"}]}`
@@ -26,5 +26,39 @@ test "a part is registered once, and a machine that repeats it isn't saved" with
     expect rita.post("/parts", spare).status() == 409
     expect rita.post("/machines", machine).status() == 409
     expect rita.get("/machines/SN-1").status() == 404
+  })
+}
+
+fn machine_with(parts: [Str]) -> Text {
+  `{"serial":"SN-1","model":"ARIA","owner":"ann","parts":[@]}`.replace("@", parts.join(","))
+}
+
+test "each part that a machine is registered with brings its bulletin at once" with scenarios {
+  with_server(() => {
+    (rita, eve, ann) = (hire("rita", "registrar"), hire("eve", "engineer"), sign_up("ann"))
+    for (kind, batch) in [("FAN", "B1"), ("FAN", "B2"), ("DISK", "B1"), ("DISK", "B2")] {
+      targets = `[{"part":{"kind":"@","batch":"#"}}]`.replace("@", kind).replace("#", batch)
+      expect eve.post("/bulletins", draft(targets)).status() == 201
+    }
+
+    parts = [
+      `{"id":"P1","kind":"FAN","batch":"B1"}`,
+      `{"id":"P2","kind":"DISK","batch":"B2"}`,
+      `{"id":"P3","kind":"FAN","batch":"B2"}`,
+    ]
+
+    expect rita.post("/machines", machine_with(parts)).status() == 201
+    expect ann.get("/machines/SN-1").json_at("parts") == "[{parts.join(",")}]"
+    expect shown(ann) == ["4: SN-1", "2: SN-1", "1: SN-1"]
+  })
+}
+
+test "a machine that lists one id twice isn't saved, and nor are its parts" with scenarios {
+  with_server(() => {
+    (rita, _) = (hire("rita", "registrar"), sign_up("ann"))
+    parts = [`{"id":"P1","kind":"FAN","batch":"B1"}`, `{"id":"p1","kind":"DISK","batch":"B2"}`]
+    expect rita.post("/machines", machine_with(parts)).status() == 409
+    expect rita.get("/machines/SN-1").status() == 404
+    expect rita.get("/parts/P1").status() == 404
   })
 }

@@ -146,8 +146,16 @@ pub fn State.owned_by(self, owner: Str) -> List<FittedMachine> {
 pub fn State.add_parts(edit self, new: [Part], machine: Serial?) {
   claim identical(self, State { ..old self, parts: @parts })
   claim only_adds_parts(old self, self, machine)
+  claim if succeeds { adds_just(old self, self, new, machine) }
 
-  for part in new {
+  // It's refused only if an id is taken, or is given twice.
+  claim succeeds == are_new(old self, new)
+
+  for at, part in new {
+    invariant only_adds_parts(old self, self, machine)
+    invariant adds_just(old self, self, new[..at], machine)
+    invariant are_new(old self, new[..at])
+
     if @parts.has(part.id) {
       fail error.conflict("A part with that id is already registered.", code: "part_taken")
     }
@@ -162,6 +170,22 @@ spec fn only_adds_parts(before: State, after: State, machine: Serial?) -> Bool {
       or (before.parts.row(id) is none
         and after.parts.row(id) is some(added)
         and added.machine == machine)
+  }
+}
+
+// Each of the parts is saved with its own kind and batch, and no other row changes.
+spec fn adds_just(before: State, after: State, parts: [Part], machine: Serial?) -> Bool {
+  (every part in parts {
+    after.parts.row(part.id) == some(PartRecord { kind: part.kind, batch: part.batch, machine })
+  })
+    and (every id: Code {
+      after.parts.row(id) == before.parts.row(id) or any part in parts { part.id == id }
+    })
+}
+
+spec fn are_new(state: State, parts: [Part]) -> Bool {
+  every i in 0..parts.size {
+    state.parts.row(parts[i].id) is none and every j in 0..i { parts[j].id != parts[i].id }
   }
 }
 
