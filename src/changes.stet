@@ -1,6 +1,7 @@
 // The tests that `State.rules` puts to every change. Each looks only at the rows that differ
 // between `before` and `after`.
 import ./access { Role }
+import ./labels { Code, Serial }
 import ./state { Bulletin, State }
 
 pub fn remove_nothing(before: State, after: State) -> Bool {
@@ -34,9 +35,51 @@ pub fn fit_known_machines(before: State, after: State) -> Bool {
 
 pub fn record_moves(before: State, after: State) -> Bool {
   after.parts.all_changes(before.parts, (id, was, now) => {
-    is_recorded = after.swaps.count_by(it => it.part, id) > before.swaps.count_by(it => it.part, id)
-    was is none or was?.machine == now?.machine or is_recorded
+    was is none
+      or was?.machine == now?.machine
+      or adds_swap_for(before, after, id, was?.machine, now?.machine)
   })
+}
+
+// Whether a new swap says that this part went from `source` to `destination`.
+fn adds_swap_for(
+  before: State,
+  after: State,
+  id: Code,
+  source: Serial?,
+  destination: Serial?,
+) -> Bool {
+  not after.swaps.all_changes(before.swaps, (_, was, now) => {
+    swap = now else return true
+    removes = swap.removed == some(id) and source == some(swap.machine) and destination is none
+    installs =
+      swap.installed == some(id) and source == swap.donor and destination == some(swap.machine)
+    was is not none or not (removes or installs)
+  })
+}
+
+pub fn carry_out_swaps(before: State, after: State) -> Bool {
+  after.swaps.all_changes(before.swaps, (_, was, now) => {
+    swap = now else return true
+    was is not none
+      or ((swap.installed is not none or (swap.removed is not none and swap.donor is none))
+        and has_moved(before, after, swap.removed, swap.machine, none)
+        and has_moved(before, after, swap.installed, swap.donor, swap.machine))
+  })
+}
+
+// This is true if no part is given.
+fn has_moved(
+  before: State,
+  after: State,
+  part: Code?,
+  source: Serial?,
+  destination: Serial?,
+) -> Bool {
+  id = part else return true
+  was = before.parts.get(id) else return false
+  now = after.parts.get(id) else return false
+  source != destination and was.machine == source and now.machine == destination
 }
 
 pub fn may_add_swaps(before: State, after: State, rank: Int) -> Bool {

@@ -240,7 +240,15 @@ pub State is saved_state.Stored {
     )
     proved require places_exist
 
-    tx.guard_rule("a part moves only by a swap", changes.record_moves(before, after))
+    moves_recorded =
+      tx.keeps_rule("a part moves only as a new swap says", changes.record_moves(before, after))
+    proved require moves_recorded
+
+    swaps_carried_out = tx.keeps_rule(
+      "a new swap moves each part that it names",
+      changes.carry_out_swaps(before, after),
+    )
+    proved require swaps_carried_out
 
     swap_rights = tx.keeps_rule(
       "only a shop records a swap, and it's never changed",

@@ -3,12 +3,17 @@
 import ./samples { bulletin, code, serial }
 import ./access { Role }
 
-// Returns whether the rules let Ann make this edit in this role. She owns SN-1, which has the
-// part P1, and Bo owns SN-2.
 fn is_allowed(role: Role, make_edit: fn(edit State)) -> Bool {
+  broken_rule(role, make_edit) is none
+}
+
+// Returns the first rule that Ann breaks by making this edit in this role. She owns SN-1, which has
+// the part P1, and Bo owns SN-2. P0 is a spare.
+fn broken_rule(role: Role, make_edit: fn(edit State)) -> Text? {
   var before = State {}
   own(edit before, 1, "ann")
   own(edit before, 2, "bo")
+  fit(edit before, 0, none)
   fit(edit before, 1, "SN-1")
   record_removal(edit before, "earlier", "P0")
   before.bulletins.put(1, bulletin(`[{"model":"ARIA"}]`))
@@ -16,7 +21,7 @@ fn is_allowed(role: Role, make_edit: fn(edit State)) -> Bool {
   var after = copy before, tx = saved_state.fake_tx("ann", Moment.epoch(), role.rank)
   make_edit(edit after)
   saved_state.run_rules(before, after, edit tx)
-  tx.broken_rule is none
+  tx.broken_rule.map(rule => "{rule}")
 }
 
 fn withdrawn() -> Bulletin {
@@ -37,17 +42,19 @@ fn fit(edit state: State, number: Int, machine: Str?) {
   state.parts.put(code("P{number}"), record)
 }
 
-fn record_removal(edit state: State, id: Str, part: Str) {
-  swap = Swap {
-    machine: serial("SN-1"),
-    removed: code(part),
-    installed: none,
-    donor: none,
+fn swap_in(machine: Str, removed: Str? = none, installed: Str? = none, donor: Str? = none) -> Swap {
+  Swap {
+    machine: serial(machine),
+    removed: removed.map(text => code(text)),
+    installed: installed.map(text => code(text)),
+    donor: donor.map(text => serial(text)),
     recorded_by: "ann",
     at: Moment.epoch(),
   }
+}
 
-  state.swaps.put(id, swap)
+fn record_removal(edit state: State, id: Str, part: Str) {
+  state.swaps.put(id, swap_in("SN-1", removed: part))
 }
 
 test "only a registrar changes a machine, though its owner may give it up" {
@@ -107,9 +114,67 @@ test "a part moves only by a swap" {
   })
 }
 
+test "a swap is saved only with its parts where it says, and the others where they were" {
+  (swap, spare_goes, fitted_goes) = each(
+    (swap_in("SN-1", removed: "P1"), "", ""),
+    (swap_in("SN-2", installed: "P0"), "SN-2", "SN-1"),
+    (swap_in("SN-1", removed: "P1", installed: "P0"), "SN-1", ""),
+    (swap_in("SN-2", installed: "P1", donor: "SN-1"), "", "SN-2"),
+  )
+
+  places = [each("", "SN-1", "SN-2"), each("", "SN-1", "SN-2")]
+  expect (places == [spare_goes, fitted_goes]) == is_allowed(:shop, state => {
+    for number, place in places {
+      fit(edit state, number, if place == "" { none } else { place })
+    }
+
+    state.swaps.put("new", swap)
+  })
+}
+
+test "a move isn't excused by a swap that has the part coming from or going to another place" {
+  swap = each(
+    swap_in("SN-2", installed: "P1"),
+    swap_in("SN-1", removed: "P1"),
+    swap_in("SN-2", removed: "P1"),
+    swap_in("SN-3", installed: "P1", donor: "SN-1"),
+  )
+
+  broken = broken_rule(:shop, state => {
+    fit(edit state, 1, "SN-2")
+    state.swaps.put("new", swap)
+  })
+
+  expect broken == some("a part moves only as a new swap says")
+}
+
+test "a swap that moves nothing isn't saved" {
+  swap = each(
+    swap_in("SN-1"),
+    swap_in("SN-1", removed: "P1"),
+    swap_in("SN-1", removed: "P0"),
+    swap_in("SN-1", removed: "P9"),
+    swap_in("SN-1", installed: "P1"),
+    swap_in("SN-1", installed: "P1", donor: "SN-1"),
+  )
+
+  expect not is_allowed(:shop, state => state.swaps.put("new", swap))
+}
+
+test "a swap names a donor only if it installs a part" {
+  expect not is_allowed(:shop, state => {
+    fit(edit state, 1, none)
+    state.swaps.put("new", swap_in("SN-1", removed: "P1", donor: "SN-2"))
+  })
+}
+
 test "only a shop records a swap, and it's never changed" {
   role = each(Role.all)
-  expect is_allowed(role, state => record_removal(edit state, "new", "P1")) == (role is :shop)
+  expect (role is :shop) == is_allowed(role, state => {
+    fit(edit state, 1, none)
+    record_removal(edit state, "new", "P1")
+  })
+
   expect not is_allowed(role, state => record_removal(edit state, "earlier", "P1"))
   expect not is_allowed(role, state => state.swaps.remove("earlier"))
 }
