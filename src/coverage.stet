@@ -46,15 +46,26 @@ pub fn in_force(state: State, number: Int, fleet: Fleet) -> List<InForce> {
       and explains(found.reason, found.machine, targets_of(state, number))
   }
 
+  claim result.all_distinct(found => found.machine.serial)
+
   bulletin = state.bulletins.get(number) else return []
   if bulletin.withdrawn_at is not none { return [] }
   if not bulletin.targets.any(target => fleet.is_hit_by(target)) { return [] }
 
   replacing = replacing_targets(state, number)
-  fleet.machines.filter_map(machine => {
-    if replacing.any(target => target.hits(machine)) { return none }
-    InForce { machine, reason: try reason_for(machine, bulletin.targets) }
-  })
+  var affected = List<InForce>()
+  for at, machine in fleet.machines {
+    invariant affected.all_distinct(found => found.machine.serial)
+    invariant every found in affected {
+      any i in 0..at { fleet.machines[i] == found.machine }
+    }
+
+    if replacing.any(target => target.hits(machine)) { continue }
+    reason = reason_for(machine, bulletin.targets) else continue
+    affected.push(InForce { machine, reason })
+  }
+
+  affected
 }
 
 // The targets of all the bulletins that replace this one.

@@ -5,12 +5,14 @@ import ./labels { Code }
 import ./targets { is_hit, Target }
 
 pub type Fleet { pub readonly machines: List<FittedMachine>, models: Set<Code>, batches: Set<Code> }
+  claim @machines.all_distinct(machine => machine.serial)
   claim every machine in @machines { @models.has(machine.model) }
   claim every machine in @machines {
     every part in machine.parts { @batches.has(part.batch) }
   }
 
 pub fn Fleet.new(take machines: List<FittedMachine>) -> Fleet {
+  proved require machines.all_distinct(machine => machine.serial)
   claim result.machines == old machines
 
   var models = Set<Code>(), batches = Set<Code>()

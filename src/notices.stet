@@ -5,6 +5,7 @@ import server/verbs { Verbs }
 import ./access
 import ./coverage { InForce, is_in_force, targets_of }
 import ./fleet { Fleet }
+import ./hardware { FittedMachine }
 import ./labels { Code, Serial }
 import ./paging { Paging }
 import ./reasons { explains, Reason }
@@ -49,11 +50,7 @@ fn list_for_machine(
 // The list is worked out on each request, so there's nothing for a swap or a sale to leave stale.
 fn notices(state: State, fleet: Fleet, wanted: Paging) -> Response {
   newest_first = state.bulletins.all().reversed()
-  page = newest_first.page(
-    wanted.from,
-    wanted.limit,
-    (number, bulletin) => notice(state, number, bulletin, fleet),
-  )
+  page = newest_first.page(wanted.from, wanted.limit, (number, _) => notice(state, number, fleet))
 
   // A long reply is encoded here, inside the read, so that other requests get their turns
   // meanwhile.
@@ -61,21 +58,10 @@ fn notices(state: State, fleet: Fleet, wanted: Paging) -> Response {
 }
 
 // Returns none if the bulletin is in force for none of the fleet's machines.
-fn notice(state: State, number: Int, bulletin: Bulletin, fleet: Fleet) -> Notice? {
-  claim every machine in fleet.machines {
-    if is_in_force(state, number, machine) {
-      result is some(shown) and any affected in shown.machines { affected.serial == machine.serial }
-    }
-  }
-
+fn notice(state: State, number: Int, fleet: Fleet) -> Notice? {
+  claim (result is not none) == concerns(state, number, fleet.machines)
   claim if result is some(shown) {
-    shown.number == number and shown.machines.size > 0 and every affected in shown.machines {
-      any machine in fleet.machines {
-        machine.serial == affected.serial
-          and is_in_force(state, number, machine)
-          and explains(affected.matched, machine, targets_of(state, number))
-      }
-    }
+    shown.number == number and is_right(shown, state, fleet.machines)
   }
 
   machines = coverage.in_force(state, number, fleet).map((InForce { machine, reason }) => {
@@ -88,6 +74,34 @@ fn notice(state: State, number: Int, bulletin: Bulletin, fleet: Fleet) -> Notice
   })
 
   if machines.is_empty() { return none }
-  Bulletin { title, fault, remedy, published_at, .. } = bulletin
+  Bulletin { title, fault, remedy, published_at, .. } = try state.bulletins.get(number)
   Notice { number, title, fault, remedy, published_at, machines }
+}
+
+spec fn concerns(state: State, number: Int, machines: [FittedMachine]) -> Bool {
+  any machine in machines { is_in_force(state, number, machine) }
+}
+
+// The notice has its bulletin's words and date. It names once each of the machines that the
+// bulletin is in force for, with its model and the reason, and names no other.
+spec fn is_right(shown: Notice, state: State, machines: [FittedMachine]) -> Bool {
+  state.bulletins.row(shown.number) is some(bulletin)
+    and shown.title == bulletin.title
+    and shown.fault == bulletin.fault
+    and shown.remedy == bulletin.remedy
+    and shown.published_at == bulletin.published_at
+    and shown.machines.all_distinct(affected => affected.serial)
+    and (every machine in machines {
+      if is_in_force(state, shown.number, machine) {
+        any affected in shown.machines { affected.serial == machine.serial }
+      }
+    })
+    and (every affected in shown.machines {
+      any machine in machines {
+        machine.serial == affected.serial
+          and machine.model == affected.model
+          and is_in_force(state, shown.number, machine)
+          and explains(affected.matched, machine, targets_of(state, shown.number))
+      }
+    })
 }

@@ -131,3 +131,45 @@ test "withdrawing a replacement brings back what it replaced" with scenarios {
     expect people.engineer.post("/bulletins/3/withdraw", "").status() == 404
   })
 }
+
+test "each bulletin is shown with its own words and date, and each machine with its own model"
+    with scenarios {
+  with_server(() => {
+    people = set_up()
+    expect people.registrar.patch("/machines/SN-10", `{"model":"CORO"}`).status() == 200
+    body =
+      `{"title":"T#","fault":"F#","remedy":"R#","targets":[{"serials":{"from":"9","to":"10"}}]}`
+    dates = ["1", "2"].map(number => {
+      scenarios.wait(1m)
+      people.engineer.post("/bulletins", body.replace("#", number)).text_at("published_at")
+    })
+
+    expect dates[0] < dates[1]
+    for number in 1..=2 {
+      listed = "bulletins.{2 - number}."
+      for (reply, at) in [
+        (people.ann.get("/my/bulletins"), listed),
+        (people.ann.get("/machines/SN-9/bulletins"), listed),
+        (people.shop.get("/bulletins"), listed),
+        (people.shop.get("/bulletins/{number}"), ""),
+      ] {
+        fields =
+          ["title", "fault", "remedy", "published_at"].map(field => reply.text_at(at + field))
+        expect fields == ["T{number}", "F{number}", "R{number}", dates[number - 1]]
+      }
+    }
+
+    own = people.ann.get("/my/bulletins")
+    expect [0, 1].map(at => own.text_at("bulletins.0.machines.{at}.model")) == ["ARIA", "CORO"]
+  })
+}
+
+test "a machine is named once, however many targets and parts bring it in" with scenarios {
+  with_server(() => {
+    people = set_up()
+    people.swap("SN-9", `{"installed":"P10","donor":"SN-10"}`)
+    fan = `{"part":{"kind":"FAN","batch":"B#"}}`
+    people.publish("[{["9", "10", "9"].map(number => fan.replace("#", number)).join(",")}]")
+    expect shown(people.ann) == ["1: SN-9"]
+  })
+}

@@ -138,6 +138,8 @@ pub fn State.owned_by(self, owner: Str) -> List<FittedMachine> {
     }
   }
 
+  claim result.all_distinct(fitted => fitted.serial)
+
   owned = @machines.all_with_key(it => it.owner, owner).to_list()
   owned.map(((serial, machine)) => @fitted(serial, machine))
 }
