@@ -38,6 +38,8 @@
 - A swap is refused with 409 unless its parts are recorded where it says. A part that's taken out
   becomes a spare. A swap takes effect when it's recorded, and a wrong one is put right by another.
 - Any shop may record a swap on any machine. A member has one role, and staff may own machines too.
+- Each page of a list is worked out when it's asked for. So if a bulletin is replaced between two
+  pages, that reading may show neither it nor its replacement, which is on a new first page.
 - If several of a bulletin's ranges hit a machine, its reason gives the first.
 - Someone else's machine gets 404. A member who leaves gives up their machines, which stay registered.
 - An admin is added only by ADMIN_NAME and ADMIN_PASSWORD.

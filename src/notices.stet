@@ -1,4 +1,6 @@
 // The routes that list the bulletins in force for an owner's machines, or for one machine.
+part notice_pages
+
 import json { Json }
 import server/http { Request, Response, SignedIn }
 import server/verbs { Verbs }
@@ -17,10 +19,10 @@ pub fn add_routes(edit router: http.Router<Text>) {
   router.read("GET /machines/:serial/bulletins", list_for_machine)
 }
 
-data Affected { serial: Serial, model: Code, reason: Text, matched: Reason }
+pub data Affected { serial: Serial, model: Code, reason: Text, matched: Reason }
 
 // A bulletin as an owner sees it. It has their machines in place of its targets.
-data Notice {
+pub data Notice {
   number: Int,
   title: Text,
   fault: Text,
@@ -28,9 +30,6 @@ data Notice {
   published_at: Moment,
   machines: List<Affected>,
 }
-
-data NoticesResponse { bulletins: List<Notice>, next: Text? }
-NoticesResponse is Json { writes_null = true }
 
 fn list_own(caller: SignedIn<Text>, request: Request, wanted: Paging) -> Response {
   database.read(request, state => notices(state, Fleet(state.owned_by(caller.id)), wanted))
@@ -49,12 +48,9 @@ fn list_for_machine(
 
 // The list is worked out on each request, so there's nothing for a swap or a sale to leave stale.
 fn notices(state: State, fleet: Fleet, wanted: Paging) -> Response {
-  newest_first = state.bulletins.all().reversed()
-  page = newest_first.page(wanted.from, wanted.limit, (number, _) => notice(state, number, fleet))
-
   // A long reply is encoded here, inside the read, so that other requests get their turns
   // meanwhile.
-  http.json_of(200, NoticesResponse { bulletins: page.items, next: page.next })
+  http.json_of(200, page_of(state, fleet, wanted))
 }
 
 // Returns none if the bulletin is in force for none of the fleet's machines.

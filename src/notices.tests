@@ -173,3 +173,68 @@ test "a machine is named once, however many targets and parts bring it in" with 
     expect shown(people.ann) == ["1: SN-9"]
   })
 }
+
+// The bulletins' numbers on one page of the client's list, and its `next`.
+fn numbers_on(client: TestClient, query: Str) -> (List<Int>, Text?) {
+  page = json.parse(client.get("/my/bulletins?{query}").body)
+  var numbers = List<Int>()
+  for item in page.at("bulletins").items() { numbers.push(item.at("number").int()) }
+  (numbers, page.at("next").opt_text())
+}
+
+fn pages_of(client: TestClient, limit: Int) -> List<List<Int>> {
+  var pages = List<List<Int>>(), cursor = ""
+  loop {
+    (numbers, next) = numbers_on(client, "limit={limit}&from={cursor}")
+    pages.push(numbers)
+    cursor = next else return pages
+  }
+}
+
+test "pages are filled past other people's bulletins, and end with the owner's last"
+    with scenarios {
+  with_server(() => {
+    people = set_up()
+    expect pages_of(people.ann, 1) == [[]]
+    for model in ["BRIO", "ARIA", "BRIO", "BRIO", "ARIA", "ARIA", "BRIO"] {
+      people.publish(`[{"model":"@"}]`.replace("@", model))
+    }
+
+    expect pages_of(people.ann, 1) == [[6], [5], [2]]
+    expect pages_of(people.ann, 2) == [[6, 5], [2]]
+    expect pages_of(people.ann, 3) == [[6, 5, 2]]
+    expect numbers_on(people.ann, "from=junk").0 == [6, 5, 2]
+    expect numbers_on(people.ann, "from={Int.max_value()}").0 == [6, 5, 2]
+    expect numbers_on(people.ann, "from={Int.min_value()}").0.is_empty()
+    expect [0, 201].all(limit => people.ann.get("/my/bulletins?limit={limit}").status() == 400)
+  })
+}
+
+test "long bulletins end a page early, and the next page has the rest" with scenarios {
+  with_server(() => {
+    people = set_up()
+    long = draft(fan_9).replace("It rattles.", "🔥".repeat(20_000))
+    for _ in 0..15 {
+      expect people.engineer.post("/bulletins", long).status() == 201
+    }
+
+    expect pages_of(people.ann, 200) == [List.filled_by(13, at => 15 - at), [2, 1]]
+  })
+}
+
+test "publishing and withdrawing between two pages neither repeats nor skips the others"
+    with scenarios {
+  with_server(() => {
+    people = set_up()
+    for _ in 0..5 { people.publish(fan_9) }
+    (first, next) = numbers_on(people.ann, "limit=2")
+    expect first == [5, 4]
+
+    people.publish(fan_9)
+    for number in [4, 2] {
+      expect people.engineer.post("/bulletins/{number}/withdraw", "").status() == 200
+    }
+
+    expect next is some(cursor) and numbers_on(people.ann, "from={cursor}").0 == [3, 1]
+  })
+}

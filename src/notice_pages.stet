@@ -1,0 +1,140 @@
+// Cuts a list of notices into pages. The store's own `page` would do, but a proof can't tell that
+// it leaves out no row, and here a row that's left out is a warning that an owner never gets.
+part of notices
+
+// `next` is the number of the page's last bulletin, if older ones follow.
+pub data Page { bulletins: List<Notice>, next: Text? }
+Page is Json { writes_null = true }
+
+// A page ends before its notices take more memory than this, though it always has room for one.
+const max_page_bytes = 1 << 20
+
+// A cursor that isn't a number gets the first page.
+fn page_of(state: State, fleet: Fleet, wanted: Paging) -> Page {
+  claim is_page(result, state, fleet.machines, wanted.from)
+  claim result.bulletins.size <= wanted.limit
+
+  var bulletins = List<Notice>(), bytes = 0
+  for row in state.bulletins.all().before(wanted.from.to_int()).reversed() {
+    invariant are_listed(bulletins, state, fleet.machines, wanted.from)
+    invariant bulletins.size <= wanted.limit
+    invariant every shown in bulletins {
+      every number: Int {
+        if _rest.rows_left().has(number) { number < shown.number }
+      }
+    }
+
+    invariant every number: Int {
+      if concerns(state, number, fleet.machines) and follows(number, wanted.from) {
+        _rest.rows_left().has(number) or any shown in bulletins { shown.number == number }
+      }
+    }
+
+    found = notice(state, row.key(), fleet) else continue
+    bytes += found.rough_bytes()
+    if bulletins.last() is some(last)
+        and (bulletins.size == wanted.limit or bytes > max_page_bytes) {
+      next = "{last.number}"
+      proof int_reads_back(last.number, 0)
+      return Page { bulletins, next }
+    }
+
+    bulletins.push(found)
+  }
+
+  Page { bulletins, next: none }
+}
+
+// A machine's fields take about 256 bytes, and `matched` about twice as much as its wording.
+fn Notice.rough_bytes(self) -> Int {
+  @title.size
+    + @fault.size
+    + @remedy.size
+    + @machines.sum(affected => 256 + 3 * affected.reason.size)
+}
+
+// The bulletin comes after the cursor, in a list that has the newest first.
+spec fn follows(number: Int, cursor: Str) -> Bool {
+  if cursor.to_int() is some(last) { number < last } else { true }
+}
+
+// The notices are right, in force, past the cursor and newest first.
+spec fn are_listed(listed: [Notice], state: State, machines: [FittedMachine], from: Str) -> Bool {
+  (every shown in listed {
+    is_right(shown, state, machines)
+      and concerns(state, shown.number, machines)
+      and follows(shown.number, from)
+  })
+    and (every i in 0..listed.size {
+      every j in 0..i { listed[j].number > listed[i].number }
+    })
+}
+
+// The page has just the bulletins in force from one cursor to the next, or to the end of the list.
+pub spec fn is_page(page: Page, state: State, machines: [FittedMachine], from: Str) -> Bool {
+  are_listed(page.bulletins, state, machines, from)
+    and (if page.next is some(next) {
+      page.bulletins.last() is some(last) and next.to_int() == some(last.number)
+    } else {
+      true
+    })
+    and (every number: Int {
+      if concerns(state, number, machines) and follows(number, from) {
+        leaves(page, number) or any shown in page.bulletins { shown.number == number }
+      }
+    })
+}
+
+// The page leaves this bulletin for a later one.
+spec fn leaves(page: Page, number: Int) -> Bool {
+  page.next is some(next) and follows(number, next)
+}
+
+// The first page was asked for with no cursor, and each other with the `next` of the one before.
+pub spec fn are_read_in_turn(pages: [Page], state: State, machines: [FittedMachine]) -> Bool {
+  pages.size > 0 and is_page(pages[0], state, machines, "") and every i in 1..pages.size {
+    pages[i - 1].next is some(from) and is_page(pages[i], state, machines, from)
+  }
+}
+
+spec fn times_on(page: Page, number: Int) -> Int {
+  page.bulletins.count(shown => shown.number == number)
+}
+
+// Whatever their limits, the pages together give each bulletin in force once, and no other.
+pub proof fn pages_give_each_bulletin_once(
+  pages: [Page],
+  state: State,
+  machines: [FittedMachine],
+  number: Int,
+) {
+  require are_read_in_turn(pages, state, machines), pages[pages.size - 1].next is none
+  claim pages.sum(page => times_on(page, number))
+    == if concerns(state, number, machines) { 1 } else { 0 }
+
+  counted_so_far(pages, pages.size, state, machines, number)
+}
+
+proof fn counted_so_far(
+  pages: [Page],
+  done: Int,
+  state: State,
+  machines: [FittedMachine],
+  number: Int,
+) {
+  require are_read_in_turn(pages, state, machines), 1 <= done <= pages.size
+  decreases done
+  claim pages[..done].sum(page => times_on(page, number))
+    == if concerns(state, number, machines) and not leaves(pages[done - 1], number) { 1 } else { 0 }
+
+  if done > 1 { counted_so_far(pages, done - 1, state, machines, number) }
+  counted_once(pages[done - 1].bulletins, number)
+}
+
+proof fn counted_once(listed: [Notice], number: Int) {
+  require listed.all_distinct(shown => shown.number)
+  claim listed.count(shown => shown.number == number)
+    == if (any shown in listed { shown.number == number }) { 1 } else { 0 }
+
+  if listed.size > 0 { counted_once(listed[..listed.size - 1], number) }
+}
