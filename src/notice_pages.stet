@@ -31,6 +31,8 @@ fn page_of(state: State, fleet: Fleet, wanted: Paging) -> Page {
     }
 
     found = notice(state, row.key(), fleet) else continue
+    prove follows(found.number, wanted.from)
+    prove every shown in bulletins { shown.number > found.number }
     bytes += found.rough_bytes()
     if bulletins.last() is some(last)
         and (bulletins.size == wanted.limit or bytes > max_page_bytes) {

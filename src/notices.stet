@@ -81,6 +81,8 @@ spec fn concerns(state: State, number: Int, machines: [FittedMachine]) -> Bool {
 // The notice has its bulletin's words and date. It names once each of the machines that the
 // bulletin is in force for, with its model and the reason, and names no other.
 spec fn is_right(shown: Notice, state: State, machines: [FittedMachine]) -> Bool {
+  opaque  // The proofs about pages don't need these details.
+
   state.bulletins.row(shown.number) is some(bulletin)
     and shown.title == bulletin.title
     and shown.fault == bulletin.fault
@@ -97,6 +99,7 @@ spec fn is_right(shown: Notice, state: State, machines: [FittedMachine]) -> Bool
         machine.serial == affected.serial
           and machine.model == affected.model
           and is_in_force(state, shown.number, machine)
+          and affected.reason == affected.matched.in_words()
           and explains(affected.matched, machine, targets_of(state, shown.number))
       }
     })

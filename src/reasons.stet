@@ -27,20 +27,25 @@ pub fn reason_for(machine: FittedMachine, targets: [Target]) -> Reason? {
 }
 
 // The reason isn't empty, is true of the machine, comes from targets that hit it, and leaves out
-// no suspect part.
+// no model, range or suspect part that they name. Of several ranges, it has the first.
 pub spec fn explains(reason: Reason, machine: FittedMachine, targets: [Target]) -> Bool {
   (reason.model is not none or reason.serials is not none or reason.parts.size > 0)
     and (if reason.model is some(model) {
       model == machine.model
         and any target in targets { is_hit(machine, target) and target.model == some(model) }
     } else {
-      true
+      every target in targets {
+        if is_hit(machine, target) { target.model is none }
+      }
     })
     and (if reason.serials is some(range) {
-      is_in_range(machine.serial, range)
-        and any target in targets { is_hit(machine, target) and target.serials == some(range) }
+      is_in_range(machine.serial, range) and any i in 0..targets.size {
+        is_hit(machine, targets[i])
+          and targets[i].serials == some(range)
+          and every j in 0..i { not is_hit_by_range(machine, targets[j]) }
+      }
     } else {
-      true
+      every target in targets { not is_hit_by_range(machine, target) }
     })
     and (every part in reason.parts {
       machine.parts.has(part) and is_suspect(part, machine, targets)
@@ -48,6 +53,10 @@ pub spec fn explains(reason: Reason, machine: FittedMachine, targets: [Target]) 
     and (every part in machine.parts {
       if is_suspect(part, machine, targets) { reason.parts.has(part) }
     })
+}
+
+spec fn is_hit_by_range(machine: FittedMachine, target: Target) -> Bool {
+  is_hit(machine, target) and target.serials is not none
 }
 
 spec fn is_suspect(part: Part, machine: FittedMachine, targets: [Target]) -> Bool {

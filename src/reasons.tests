@@ -21,3 +21,16 @@ test "a target that misses adds nothing to the reason" {
   expect words(`[{"model":"BRIO","part":{"kind":"FAN","batch":"B1"}},{"model":"ARIA"}]`)
     == "Its model is ARIA."
 }
+
+test "of several ranges that hit, a reason gives the first" {
+  (wide, narrow) = (`{"serials":{"from":"1","to":"99"}}`, `{"serials":{"from":"10","to":"10"}}`)
+  misses = `{"serials":{"from":"1","to":"9"}},{"model":"BRIO","serials":{"from":"5","to":"15"}}`
+  expect words("[{misses},{wide},{narrow}]") == "Its serial number is in the range 1 to 99."
+  expect words("[{misses},{narrow},{wide}]") == "Its serial number is in the range 10 to 10."
+}
+
+test "a reason joins a model and a range from different targets, in either order" {
+  (model, range) = (`{"model":"ARIA"}`, `{"serials":{"from":"1","to":"99"}}`)
+  expect words(each("[{model},{range}]", "[{range},{model}]"))
+    == "Its model is ARIA. Its serial number is in the range 1 to 99."
+}
