@@ -1,8 +1,9 @@
-// Runs generated histories on the server and on a plain model of SPEC.md, and compares each owner's
-// list after every step. The model calls none of the server's code.
+// Runs generated histories on the server and on a plain model of SPEC.md. After every step, it
+// compares all that's in each owner's list and each machine's. The model calls none of the server's
+// code.
 import json
 import server/scenarios { kill, start, TestClient }
-import ./scenes { draft, hire, shown, sign_up, with_server }
+import ./scenes { hire, sign_up, with_server }
 
 // The numbers sort one way as numbers and another as text. The rows are in the order of a reply.
 table Computer | serial: Str | number: Int | model: Str {
@@ -21,12 +22,32 @@ table Piece | kind: Str | batch: Str {
 
 type Owner = ann | bo
 
-// Each is aimed at what these computers or this piece have: their model, a range or a batch.
+data Span { one_end: Computer, other_end: Computer }
+
+fn Span.low(self) -> Int { min(@one_end.number, @other_end.number) }
+fn Span.high(self) -> Int { max(@one_end.number, @other_end.number) }
+
+// A model is given as a computer that starts with it, and a batch as a piece that does.
 type Aim =
   | model(Computer)
-  | range(Computer, Computer)
+  | range(Span)
   | batch(Piece)
+  | range_in_model(Span, Computer)
   | batch_in_model(Piece, Computer)
+  | batch_in_range(Piece, Span)
+  | all_three(Piece, Span, Computer)
+
+fn Aim.terms(self) -> (Computer?, Span?, Piece?) {
+  match self {
+    :model(like) => (like, none, none)
+    :range(span) => (none, span, none)
+    :batch(piece) => (none, none, piece)
+    :range_in_model(span, like) => (like, span, none)
+    :batch_in_model(piece, like) => (like, none, piece)
+    :batch_in_range(piece, span) => (none, span, piece)
+    :all_three(piece, span, like) => (like, span, piece)
+  }
+}
 
 // Bulletins are picked by counting back from the newest, so that most picks find one.
 type Back = Int where 0 <= it <= 2
@@ -39,47 +60,120 @@ type Step =
   | install(Piece, Computer)
   | remove(Piece)
   | sell(Computer, Owner)
+  | correct_part(Piece, Piece)
+  | correct_model(Computer, Computer)
   | crash
 
 type Steps = List<Step> where it.size <= 20
 
 data Published { aims: List<Aim>, replaces: List<Int>, is_withdrawn: Bool = false }
 
-// `owners` is by Computer, `places` by Piece, and `bulletins` by number, counting from 1.
-data World { owners: List<Owner>, places: List<Computer?>, bulletins: List<Published> = [] }
+// `owners` and `models` are by Computer, `places` and `batches` by Piece, and `bulletins` by
+// number, counting from 1.
+data World {
+  owners: List<Owner>,
+  models: List<Computer> = [:nine, :ten, :eleven, :hundred],
+  places: List<Computer?>,
+  batches: List<Piece> = [:fan_a, :fan_b, :fan_c, :disk],
+  bulletins: List<Published> = [],
+}
+
+// The pieces in this computer that are from this batch.
+fn World.pieces_from(self, like: Piece, computer: Computer) -> List<Piece> {
+  Piece.all.filter(piece => {
+    made = @batches[Int(piece)]
+    @places[Int(piece)] == some(computer) and made.kind == like.kind and made.batch == like.batch
+  })
+}
 
 fn World.is_aimed(self, aim: Aim, computer: Computer) -> Bool {
-  match aim {
-    :model(like) => like.model == computer.model
-    :range(a, b) => min(a.number, b.number) <= computer.number <= max(a.number, b.number)
-    :batch(like) => Piece.all.any(piece => {
-      @places[Int(piece)] == some(computer)
-        and piece.kind == like.kind
-        and piece.batch == like.batch
-    })
-    :batch_in_model(piece, like) =>
-      @is_aimed(:batch(piece), computer) and like.model == computer.model
-  }
+  (model, range, batch) = aim.terms()
+  if model is some(like) and like.model != @models[Int(computer)].model { return false }
+  if range is some(span) and not (span.low() <= computer.number <= span.high()) { return false }
+  if batch is some(piece) and @pieces_from(piece, computer).is_empty() { return false }
+  true
 }
 
 fn World.covers(self, bulletin: Published, computer: Computer) -> Bool {
   not bulletin.is_withdrawn and bulletin.aims.any(aim => @is_aimed(aim, computer))
 }
 
-fn World.expected(self, owner: Owner) -> List<Text> {
-  var lines = List<Text>()
-  for at, bulletin in reverse @bulletins {
-    affected = Computer.all.filter(computer => {
-      is_replaced = @bulletins.any(other => other.replaces.has(at + 1) and @covers(other, computer))
-      @owners[Int(computer)] == owner and @covers(bulletin, computer) and not is_replaced
-    })
+data Ends { from: Text, to: Text }
+data Suspect { id: Text, kind: Text, batch: Text }
+data Matched { model: Text? = none, serials: Ends? = none, parts: List<Suspect> = [] }
+data Affected { serial: Text, model: Text, reason: Text, matched: Matched }
+data Notice { number: Int, title: Text, fault: Text, remedy: Text, machines: List<Affected> }
+data Page is json.Json { bulletins: List<Notice>, next: Text? }
 
-    if not affected.is_empty() {
-      lines.push("{at + 1}: {affected.map(computer => computer.serial).join(" ")}")
-    }
+fn World.affected(self, bulletin: Published, computer: Computer) -> Affected {
+  model = @models[Int(computer)].model
+  hits = bulletin.aims.filter(aim => @is_aimed(aim, computer)).map(aim => aim.terms())
+  var matched = Matched {}, sentences = List<Text>()
+  if hits.any(((like, _, _)) => like is not none) {
+    matched.model = "{model}"
+    sentences.push("Its model is {model}.")
   }
 
-  lines
+  spans = hits.filter_map(((_, range, _)) => range)
+  if spans.first() is some(span) {
+    matched.serials = Ends { from: "SN-{span.low()}", to: "SN-{span.high()}" }
+    sentences.push("Its serial number is in the range SN-{span.low()} to SN-{span.high()}.")
+  }
+
+  suspects =
+    hits.filter_map(((_, _, batch)) => batch).flat_map(like => @pieces_from(like, computer))
+  for piece in Piece.all.filter(one => suspects.has(one)).sorted_by(one => one.name) {
+    (id, made) = (piece.name.upper_ascii(), @batches[Int(piece)])
+    matched.parts.push(Suspect { id, kind: made.kind, batch: made.batch })
+    sentences.push("It has {made.kind} {id}, from batch {made.batch}.")
+  }
+
+  Affected { serial: computer.serial, model, reason: sentences.join(" "), matched }
+}
+
+fn World.expected(self, computers: [Computer]) -> List<Notice> {
+  var notices = List<Notice>()
+  for at, bulletin in reverse @bulletins {
+    number = at + 1
+    in_force = computers.filter(computer => {
+      is_replaced = @bulletins.any(other => other.replaces.has(number) and @covers(other, computer))
+      @covers(bulletin, computer) and not is_replaced
+    })
+
+    if in_force.is_empty() { continue }
+    machines = in_force.map(computer => @affected(bulletin, computer))
+    notices.push(Notice {
+      number,
+      title: "T{number}",
+      fault: "F{number}",
+      remedy: "R{number}",
+      machines,
+    })
+  }
+
+  notices
+}
+
+fn listed(client: TestClient, path: Str) -> List<Notice> {
+  var notices = List<Notice>(), cursor = ""
+  loop {
+    page = json.decode<Page>(client.get("{path}?limit=2&from={cursor}").body)
+    notices.extend(page.bulletins)
+    cursor = page.next else return notices
+  }
+}
+
+fn World.compare(self, owner: Owner, client: TestClient) {
+  owned = Computer.all.filter(computer => @owners[Int(computer)] == owner)
+  expect listed(client, "/my/bulletins") == @expected(owned)
+  for computer in Computer.all {
+    path = "/machines/{computer.serial}/bulletins"
+    if owned.has(computer) {
+      expect listed(client, path) == @expected([computer])
+    } else {
+      expect client.get(path).status() == 404
+    }
+  }
 }
 
 fn World.picks(self, backs: [Int]) -> List<Int> {
@@ -87,31 +181,31 @@ fn World.picks(self, backs: [Int]) -> List<Int> {
 }
 
 fn target_json(aim: Aim) -> Text {
-  match aim {
-    :model(like) => json.object().put("model", like.model).finish()
-    :range(a, b) => {
-      ends = json.object()
-        .put("from", "SN-{min(a.number, b.number)}")
-        .put("to", "SN-{max(a.number, b.number)}")
-      json.object().object("serials", ends).finish()
-    }
-    :batch(piece) => json
-      .object()
-      .object("part", json.object().put("kind", piece.kind).put("batch", piece.batch))
-      .finish()
-    :batch_in_model(piece, like) => {
-      batch = json.object().put("kind", piece.kind).put("batch", piece.batch)
-      json.object().put("model", like.model).object("part", batch).finish()
-    }
+  (model, range, batch) = aim.terms()
+  var target = json.object()
+  if model is some(like) { target = target.put("model", like.model) }
+  if range is some(span) {
+    ends = json.object().put("from", "SN-{span.low()}").put("to", "SN-{span.high()}")
+    target = target.object("serials", ends)
   }
+
+  if batch is some(piece) {
+    target = target.object("part", json.object().put("kind", piece.kind).put("batch", piece.batch))
+  }
+
+  target.finish()
 }
 
 data Staff { registrar: TestClient, shop: TestClient, engineer: TestClient }
 
 fn World.publish(edit self, staff: Staff, take aims: List<Aim>, backs: [Int]) {
   replaces = @picks(backs)
-  body = draft("[{aims.map(aim => target_json(aim)).join(",")}]", replaces)
-  expect staff.engineer.post("/bulletins", body).int_at("number") == @bulletins.size + 1
+  number = @bulletins.size + 1
+  body = `{"title":"T#","fault":"F#","remedy":"R#","targets":[@],"replaces":%}`
+    .replace("#", "{number}")
+    .replace("@", aims.map(aim => target_json(aim)).join(","))
+    .replace("%", json.encode(replaces))
+  expect staff.engineer.post("/bulletins", body).int_at("number") == number
   @bulletins.push(Published { aims, replaces })
 }
 
@@ -141,6 +235,16 @@ fn World.apply(edit self, staff: Staff, step: Step) {
       expect staff.registrar.patch("/machines/{computer.serial}", sale).status() == 200
       @owners[Int(computer)] = owner
     }
+    :correct_part(piece, like) => {
+      correction = json.object().put("kind", like.kind).put("batch", like.batch).finish()
+      expect staff.registrar.put("/parts/{piece.name}", correction).status() == 200
+      @batches[Int(piece)] = like
+    }
+    :correct_model(computer, like) => {
+      correction = json.object().put("model", like.model).finish()
+      expect staff.registrar.patch("/machines/{computer.serial}", correction).status() == 200
+      @models[Int(computer)] = like
+    }
     :crash => {
       kill()
       start([])
@@ -166,7 +270,7 @@ fn set_up(staff: Staff) -> World {
   world
 }
 
-test "each owner's list agrees with a plain model" (steps: Steps) with scenarios {
+fn play(steps: [Step]) {
   with_server(() => {
     owners = Owner.all.map(owner => sign_up(owner.name))
     staff = Staff {
@@ -178,7 +282,31 @@ test "each owner's list agrees with a plain model" (steps: Steps) with scenarios
     var world = set_up(staff)
     for step in steps {
       world.apply(staff, step)
-      for owner in Owner.all { expect shown(owners[Int(owner)]) == world.expected(owner) }
+      for owner in Owner.all { world.compare(owner, owners[Int(owner)]) }
     }
   })
+}
+
+test "each owner's and each machine's list agrees with a plain model" (steps: Steps)
+    with scenarios {
+  set_time_limit(120s)
+  play(steps)
+}
+
+// A generated history seldom has narrow targets that hit, and then a correction that matters to
+// them.
+test "corrections take machines in and out of narrow targets" with scenarios {
+  (low, all) =
+    (Span { one_end: :nine, other_end: :ten }, Span { one_end: :nine, other_end: :hundred })
+  play([
+    :publish(:range_in_model(all, :nine)),
+    :publish(:batch_in_range(:fan_c, low)),
+    :replace_two(0, :all_three(:fan_a, low, :eleven), :batch_in_range(:disk, all)),
+    :correct_model(:ten, :eleven),
+    :correct_part(:fan_a, :fan_c),
+    :install(:disk, :ten),
+    :correct_part(:fan_b, :disk),
+    :sell(:ten, :bo),
+    :withdraw(0),
+  ])
 }
