@@ -34,8 +34,39 @@ pub fn permit(rank: Int, action: Action) {
 // Returns a machine to its owner or to staff. Any other customer gets 404, as if it didn't exist.
 pub fn machine(state: State, caller: SignedIn<Text>, serial: Serial) -> Machine {
   claim if succeeds { caller.role > 0 or result.owner == some(caller.id) }
+  claim if succeeds { state.machines.row(serial) == some(result) }
+  claim if state.machines.row(serial) is some(row)
+      and (caller.role > 0 or row.owner == some(caller.id)) {
+    succeeds
+  }
 
   found = error.found(state.machines.get(serial))
   if caller.role < Role.shop.rank and found.owner != some(caller.id) { fail error.not_found() }
   found
+}
+
+type Lookup = found(Machine) | refused(error.Error)
+
+fn look_up(state: State, caller: SignedIn<Text>, serial: Serial) -> Lookup {
+  :found(machine(state, caller, serial) catch refusal { return :refused(refusal) })
+}
+
+// Registering, selling or correcting a machine makes no difference to any lookup, or its refusal,
+// for a customer who owns that machine neither before nor after. This is only here to be proved.
+pub fn lookups_hide_other_machines(
+  edit state: State,
+  caller: SignedIn<Text>,
+  asked: Serial,
+  hidden: Serial,
+  take changed: Machine,
+) -> ProofOnly<Bool> fails nothing {
+  claim result
+
+  was_theirs = state.machines.get(hidden)?.owner == some(caller.id)
+  if caller.role != 0 or was_theirs or changed.owner == some(caller.id) { return proof_only(true) }
+
+  before = look_up(state, caller, asked)
+  state.machines.put(hidden, changed)
+  after = look_up(state, caller, asked)
+  proof_only(identical(before, after))
 }

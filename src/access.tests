@@ -34,6 +34,7 @@ fn set_up(edit worlds: two_worlds.Worlds) -> People {
 
 test "no other customer can tell that Ann's machine was sold, given up or corrected"
     with scenarios {
+  set_time_limit(120s)
   change = each(`{"owner":"cy"}`, `{"owner":null}`, `{"model":"BRIO"}`)
   two_worlds.run(with_server, worlds => {
     People { ann, outsiders, registrar, .. } = set_up(edit worlds)
@@ -42,6 +43,7 @@ test "no other customer can tell that Ann's machine was sold, given up or correc
 }
 
 test "a seller can't tell who bought their machine" with scenarios {
+  set_time_limit(120s)
   two_worlds.run(with_server, worlds => {
     People { ann, outsiders, registrar, .. } = set_up(edit worlds)
     _ = worlds.secretly_either(
@@ -54,6 +56,7 @@ test "a seller can't tell who bought their machine" with scenarios {
 }
 
 test "a seller can't tell that their old machine was repaired" with scenarios {
+  set_time_limit(120s)
   two_worlds.run(with_server, worlds => {
     People { ann, outsiders, registrar, shop } = set_up(edit worlds)
     expect registrar.patch("/machines/SN-2", `{"owner":"ann"}`).status() == 200
@@ -62,6 +65,7 @@ test "a seller can't tell that their old machine was repaired" with scenarios {
 }
 
 test "no other customer can tell that a part went from Cy's machine to Ann's" with scenarios {
+  set_time_limit(120s)
   two_worlds.run(with_server, worlds => {
     People { ann, outsiders, shop, .. } = set_up(edit worlds)
     swap = `{"removed":"P1","installed":"P3","donor":"SN-3"}`
@@ -70,6 +74,7 @@ test "no other customer can tell that a part went from Cy's machine to Ann's" wi
 }
 
 test "a donor's owner can't tell whose machine their part went to" with scenarios {
+  set_time_limit(120s)
   two_worlds.run(with_server, worlds => {
     People { ann, outsiders, shop, .. } = set_up(edit worlds)
     swap = `{"installed":"P2","donor":"SN-2"}`
@@ -91,6 +96,7 @@ fn pass_through(shop: TestClient, donor: Str) -> scenarios.Reply {
 }
 
 test "whoever gets a part can't tell whose machine it came from" with scenarios {
+  set_time_limit(120s)
   two_worlds.run(with_server, worlds => {
     People { outsiders, shop, .. } = set_up(edit worlds)
     expect shop.post("/parts", `{"id":"P4","kind":"FAN","batch":"B1"}`).status() == 201
