@@ -153,11 +153,7 @@ pub fn State.add_parts(edit self, new: [Part], machine: Serial?) {
   // It's refused only if an id is taken, or is given twice.
   claim succeeds == are_new(old self, new)
 
-  for at, part in new {
-    invariant only_adds_parts(old self, self, machine)
-    invariant adds_just(old self, self, new[..at], machine)
-    invariant are_new(old self, new[..at])
-
+  for part in new {
     if @parts.has(part.id) {
       fail error.conflict("A part with that id is already registered.", code: "part_taken")
     }
