@@ -14,13 +14,14 @@
 
 ## What must always hold
 1. I'm shown every bulletin that's in force for one of my machines as it's now fitted, and no other.
+   Each is listed once, and names each machine once.
 2. A bulletin about a part follows that part: out of the machine it left, and into the one it's in.
-   A part is never in two machines.
+   A part is never in two machines, and it moves when, and only as, a recorded swap says.
 3. A replaced bulletin stays in force for exactly the machines that its replacement doesn't cover,
    so a replacement never leaves me with no warning at all.
 4. Serial numbers compare by their numeric part, and both ends of a range are in it.
 5. The reason that I'm given is true of my machine, and names each suspect part in it.
-6. No other customer sees my machines.
+6. No other customer sees my machines, or can tell that one was registered, sold or repaired.
 7. Only engineers publish, only shops move parts, and what they've recorded is never lost.
 
 ## Other rules
