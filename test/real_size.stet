@@ -80,7 +80,11 @@ fn publish_all(engineer: web.Client) {
   publish(engineer, Bulletin { targets: [Target { part: Batch { batch: "B1" } }] })
   _ = tasks.map_index(other_bulletins, 16, n => {
     beyond = Target { serials: Range { from: "{machine_count + n}", to: "99999" } }
-    publish(engineer, Bulletin { targets: [beyond, Target { part: Batch { batch: "C{n}" } }] })
+    other_batch = Target { part: Batch { batch: "C{n}" } }
+
+    // Suppliers of other kinds of part use the same batch code.
+    other_kinds = List.filled_by(20, i => Target { part: Batch { kind: "FAN{i}", batch: "B1" } })
+    publish(engineer, Bulletin { targets: [beyond, other_batch] + other_kinds })
   })
 
   largest = Bulletin {
