@@ -50,9 +50,10 @@ pub fn in_force(state: State, number: Int, fleet: Fleet) -> List<InForce> {
 
   bulletin = state.bulletins.get(number) else return []
   if bulletin.withdrawn_at is not none { return [] }
-  if not bulletin.targets.any(target => fleet.is_hit_by(target)) { return [] }
+  if bulletin.targets.all(target => fleet.hit_by(target).is_empty()) { return [] }
 
-  replacing = replacing_targets(state, number)
+  hits = fleet.hits(bulletin.targets)
+  is_replaced = fleet.hit_by_any(replacing_targets(state, number))
   var affected = List<InForce>()
   for at, machine in fleet.machines {
     invariant affected.all_distinct(found => found.machine.serial)
@@ -60,8 +61,8 @@ pub fn in_force(state: State, number: Int, fleet: Fleet) -> List<InForce> {
       any i in 0..at { fleet.machines[i] == found.machine }
     }
 
-    if replacing.any(target => target.hits(machine)) { continue }
-    reason = reason_for(machine, bulletin.targets) else continue
+    if is_replaced[at] { continue }
+    reason = reason_for(machine, hits[at]) else continue
     affected.push(InForce { machine, reason })
   }
 

@@ -70,7 +70,8 @@ test "a target that hits few machines costs little, in a bulletin or in its repl
   shape = each_shape_of_target()
   target = json.try_decode<Target>(shape) else return
   machines = largest_fleet()
-  hit = machines.count(fitted => target.hits(fitted))
+  fleet = Fleet(machines)
+  hit = fleet.hit_by(target).size
   if hit > 2 { return }
 
   // Bulletin 2 replaces bulletin 1, which is also aimed at one machine that those targets miss.
@@ -79,7 +80,6 @@ test "a target that hits few machines costs little, in a bulletin or in its repl
   state.bulletins.insert(1, bulletin("[{many},{range(500, 500)[1..]}"))
   state.bulletins.insert(2, bulletin("[{many}]", [1]))
 
-  fleet = Fleet(machines)
   for _ in 0..50 {
     expect in_force(state, 1, fleet).size == 1
     expect in_force(state, 2, fleet).size == hit

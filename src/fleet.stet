@@ -1,33 +1,160 @@
-// The machines that a list of bulletins is for. Most targets name a model or a batch that none of
-// them has, and a Fleet can tell that without looking at each one.
+// The machines that a list of bulletins is for. A Fleet finds those that a target hits without
+// looking at the others, since a large owner's list may have to get past many thousands of targets.
 import ./hardware { FittedMachine }
-import ./labels { Code }
-import ./targets { is_hit, Target }
+import ./labels { Code, numeric_part }
+import ./targets { hitting, is_hit, Target }
 
-pub type Fleet { pub readonly machines: List<FittedMachine>, models: Set<Code>, batches: Set<Code> }
+// The machines that meet all that a target names, apart from its range.
+data Group { model: read Code?, kind: read Code?, batch: read Code? }
+
+// `groups` has the positions in `machines` of each group's members.
+pub type Fleet { pub readonly machines: [FittedMachine], groups: Map<Group, List<Int>> }
   claim @machines.all_distinct(machine => machine.serial)
-  claim every machine in @machines { @models.has(machine.model) }
-  claim every machine in @machines {
-    every part in machine.parts { @batches.has(part.batch) }
+  claim are_in_order(@machines)
+  claim every group: Group { lists_members(members_of(@groups, group), group, @machines) }
+
+pub spec fn are_in_order(machines: [FittedMachine]) -> Bool {
+  every i in 0..machines.size {
+    every j in 0..i {
+      numeric_part(machines[j].serial) <= numeric_part(machines[i].serial)
+    }
   }
-
-pub fn Fleet.new(take machines: List<FittedMachine>) -> Fleet {
-  proved require machines.all_distinct(machine => machine.serial)
-  claim result.machines == old machines
-
-  var models = Set<Code>(), batches = Set<Code>()
-  for machine in machines {
-    models.add(machine.model)
-    for part in machine.parts { batches.add(part.batch) }
-  }
-
-  Fleet { machines, models, batches }
 }
 
-pub fn Fleet.is_hit_by(self, target: Target) -> Bool {
-  claim result == any machine in @machines { is_hit(machine, target) }
+spec fn is_member(machine: FittedMachine, group: Group) -> Bool {
+  (group.model is none or group.model == some(machine.model))
+    and ((group.kind is none and group.batch is none) or any part in machine.parts {
+      group.kind == some(part.kind) and group.batch == some(part.batch)
+    })
+}
 
-  if target.model is some(model) and not @models.has(model) { return false }
-  if target.part is some(part) and not @batches.has(part.batch) { return false }
-  @machines.any(machine => target.hits(machine))
+spec fn members_of(groups: Map<Group, List<Int>>, group: Group) -> [Int] {
+  if groups.get(group) is some(members) { members } else { [] }
+}
+
+spec fn are_rising(positions: [Int]) -> Bool {
+  every i in 0..positions.size {
+    every j in 0..i { positions[j] < positions[i] }
+  }
+}
+
+spec fn lists_members(positions: [Int], group: Group, machines: [FittedMachine]) -> Bool {
+  are_rising(positions) and every at: Int {
+    positions.has(at) == (0 <= at < machines.size and is_member(machines[at], group))
+  }
+}
+
+pub fn Fleet.new(machines: [FittedMachine]) -> Fleet {
+  proved require machines.all_distinct(machine => machine.serial)
+  proved require are_in_order(machines)
+  claim result.machines == machines
+
+  var groups = Map<Group, List<Int>>()
+  for at, machine in machines {
+    invariant every group: Group {
+      lists_members(members_of(groups, group), group, machines[..at])
+    }
+
+    spec before = groups
+    joined = groups_of(machine)
+    for done, group in joined {
+      invariant every other: Group {
+        members_of(groups, other)
+          == if joined[..done].has(other) {
+            members_of(before, other) + [at]
+          } else {
+            members_of(before, other)
+          }
+      }
+
+      edit members = groups.get_or_insert(group, [])
+      if members.last() != some(at) { members.push(at) }
+    }
+  }
+
+  Fleet { machines, groups }
+}
+
+// These repeat if the machine has several parts from one batch.
+fn groups_of(machine: FittedMachine) -> List<Group> {
+  claim every group: Group { result.has(group) == is_member(machine, group) }
+
+  var groups: List<Group> = [
+    Group { model: none, kind: none, batch: none },
+    Group { model: machine.model, kind: none, batch: none },
+  ]
+
+  for part in machine.parts {
+    groups.push(Group { model: none, kind: part.kind, batch: part.batch })
+    groups.push(Group { model: machine.model, kind: part.kind, batch: part.batch })
+  }
+
+  groups
+}
+
+// The positions of the machines that the target hits.
+pub fn Fleet.hit_by(self, target: Target) -> [Int] {
+  claim are_rising(result)
+  claim every at: Int {
+    result.has(at) == (0 <= at < @machines.size and is_hit(@machines[at], target))
+  }
+
+  group = Group { model: target.model, kind: target.part?.kind, batch: target.part?.batch }
+  members = @groups.get(group) else return []
+  range = target.serials else return members
+  start = members.partition_point(at => @machines[at].serial.number() < range.from.number())
+  end = members.partition_point(at => @machines[at].serial.number() <= range.to.number())
+  members[start..end]
+}
+
+// For each machine, whether any of the targets hits it.
+pub fn Fleet.hit_by_any(self, targets: [Target]) -> List<Bool> {
+  claim result.size == @machines.size
+  claim every at, machine in @machines {
+    result[at] == any target in targets { is_hit(machine, target) }
+  }
+
+  var marks = List.filled(@machines.size, false)
+  for done, target in targets {
+    invariant marks.size == @machines.size
+    invariant every at, machine in @machines {
+      marks[at] == any earlier in targets[..done] { is_hit(machine, earlier) }
+    }
+
+    spec before = marks
+    found = @hit_by(target)
+    for marked, at in found {
+      invariant marks.size == before.size
+      invariant every i in 0..marks.size { marks[i] == (before[i] or found[..marked].has(i)) }
+
+      marks[at] = true
+    }
+  }
+
+  marks
+}
+
+// For each machine, the targets that hit it.
+pub fn Fleet.hits(self, targets: [Target]) -> List<List<read Target>> {
+  claim result.size == @machines.size
+  claim every at, machine in @machines { result[at] == hitting(machine, targets) }
+
+  var hits = List.filled(@machines.size, List<read Target>())
+  for done, target in targets {
+    invariant hits.size == @machines.size
+    invariant every at, machine in @machines { hits[at] == hitting(machine, targets[..done]) }
+
+    spec before = hits
+    found = @hit_by(target)
+    for added, at in found {
+      invariant hits.size == before.size
+      invariant every i in 0..hits.size {
+        hits[i] == if found[..added].has(i) { before[i] + [target] } else { before[i] }
+      }
+
+      hits[at].push(target)
+    }
+  }
+
+  hits
 }

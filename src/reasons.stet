@@ -2,19 +2,22 @@
 import json { Json }
 import ./hardware { FittedMachine, Part }
 import ./labels { Code }
-import ./targets { is_from, is_hit, is_in_range, SerialRange, Target }
+import ./targets { hitting, is_from, is_hit, is_in_range, SerialRange, Target }
 
 // What the targets that hit a machine name of it: its model, the first such range, and its suspect
 // parts.
 pub data Reason { model: Code?, serials: SerialRange?, parts: List<Part> }
 pub Reason is Json
 
-// Returns none if no target hits the machine.
-pub fn reason_for(machine: FittedMachine, targets: [Target]) -> Reason? {
-  claim (result is not none) == any target in targets { is_hit(machine, target) }
-  claim if result is some(reason) { explains(reason, machine, targets) }
+// `hits` is those of a bulletin's targets that hit the machine. Returns none if there are none.
+pub fn reason_for(machine: FittedMachine, hits: [read Target]) -> Reason? {
+  claim (result is none) == hits.is_empty()
+  claim every targets: List<Target> {
+    if result is some(reason) and hits == hitting(machine, targets) {
+      explains(reason, machine, targets)
+    }
+  }
 
-  hits = targets.filter(target => target.hits(machine))
   if hits.is_empty() { return none }
 
   Reason {

@@ -1,9 +1,11 @@
+import ./fleet { Fleet }
 import ./samples { machine }
 
 fn words(targets: Str) -> Text {
   fitted =
     machine("SN-10", "ARIA", [("P1", "FAN", "B1"), ("P2", "FAN", "B1"), ("P3", "DISK", "B2")])
-  reason_for(fitted, json.decode<List<Target>>(targets))?.in_words() else "none"
+  decoded = json.decode<List<Target>>(targets)
+  reason_for(fitted, Fleet([fitted]).hits(decoded)[0])?.in_words() else "none"
 }
 
 expect words(`[{"model":"BRIO"}]`) == "none"

@@ -3,6 +3,7 @@ import error
 import server/saved_state { Tx }
 import server/store
 import ./changes
+import ./fleet { are_in_order }
 import ./hardware { FittedMachine, Part }
 import ./labels { Code, Serial }
 import ./targets { Target }
@@ -139,8 +140,13 @@ pub fn State.owned_by(self, owner: Str) -> List<FittedMachine> {
   }
 
   claim result.all_distinct(fitted => fitted.serial)
+  claim are_in_order(result)
 
   owned = @machines.all_with_key(it => it.owner, owner).to_list()
+  prove every i in 0..owned.size {
+    every j in 0..i { owned[j].0 < owned[i].0 }
+  }
+
   owned.map(((serial, machine)) => @fitted(serial, machine))
 }
 

@@ -8,12 +8,6 @@ pub data SerialRange { from: Serial, to: Serial }
 
 pub SerialRange is Json
 
-pub fn SerialRange.has(self, serial: Serial) -> Bool {
-  claim result == is_in_range(serial, self)
-
-  @from.number() <= serial.number() <= @to.number()
-}
-
 pub spec fn is_in_range(serial: Serial, range: SerialRange) -> Bool {
   not (numeric_part(serial) < numeric_part(range.from)
     or numeric_part(serial) > numeric_part(range.to))
@@ -35,14 +29,6 @@ pub data Target { model: Code?, serials: SerialRange?, part: Batch? }
 
 pub Target is Json
 
-pub fn Target.hits(self, machine: FittedMachine) -> Bool {
-  claim result == is_hit(machine, self)
-
-  if @model is some(model) and model != machine.model { return false }
-  if @part is some(batch) and not machine.parts.any(part => batch.has(part)) { return false }
-  if @serials is some(range) { range.has(machine.serial) } else { true }
-}
-
 pub spec fn is_hit(machine: FittedMachine, target: Target) -> Bool {
   (if target.model is some(model) { machine.model == model } else { true })
     and (if target.serials is some(range) { is_in_range(machine.serial, range) } else { true })
@@ -53,14 +39,18 @@ pub spec fn is_hit(machine: FittedMachine, target: Target) -> Bool {
     })
 }
 
+pub spec fn hitting(machine: FittedMachine, targets: [Target]) -> [Target] {
+  targets.filter(target => is_hit(machine, target))
+}
+
 // Whatever machine a part goes into, a target that names only its batch is there too.
 pub proof fn a_batch_is_hit_anywhere(target: Target, machine: FittedMachine) {
   require target.model is none and target.serials is none
-  claim target.hits(machine) == any part in machine.parts {
+  claim is_hit(machine, target) == any part in machine.parts {
     target.part?.kind == some(part.kind) and target.part?.batch == some(part.batch)
   }
 }
 
 pub proof fn both_ends_are_in_range(range: SerialRange) {
-  claim range.has(range.from) and range.has(range.to)
+  claim is_in_range(range.from, range) and is_in_range(range.to, range)
 }
