@@ -1,6 +1,6 @@
 // Runs the built server at its limits, on real sockets and files: the largest fleet, with every
-// part suspect, behind thousands of other bulletins. It starts in an empty folder, with the
-// program's path in PROGRAM and its address in URL.
+// part suspect and the longest labels, behind thousands of other bulletins. It starts in an empty
+// folder, with the program's path in PROGRAM and its address in URL.
 import exec
 import json { Json }
 import settings
@@ -11,11 +11,17 @@ const machine_count = 10_000
 const parts_per_machine = 100
 const other_bulletins = 2_000
 
+fn longest(code: Str) -> Text { code.pad_end(64, '_') }
+
+const aria = longest("ARIA")
+const disk = longest("DISK")
+const suspect = longest("B1")
+
 data Login is Json { name: Text, password: Text = "a long password" }
 data Session is Json { token: Text }
-data Part is Json { id: Text, kind: Text = "DISK", batch: Text = "B1" }
-data Machine is Json { serial: Text, model: Text = "ARIA", owner: Text = "ann", parts: List<Part> }
-data Batch is Json { kind: Text = "DISK", batch: Text }
+data Part is Json { id: Text, kind: Text = disk, batch: Text = suspect }
+data Machine is Json { serial: Text, model: Text = aria, owner: Text = "ann", parts: List<Part> }
+data Batch is Json { kind: Text = disk, batch: Text = suspect }
 data Range is Json { from: Text, to: Text }
 data Target is Json { serials: Range? = none, part: Batch? = none }
 
@@ -66,8 +72,9 @@ fn hire(role: Str) -> web.Client {
 
 fn register_fleet(registrar: web.Client) {
   _ = tasks.map_index(machine_count, 16, n => {
-    parts = List.filled_by(parts_per_machine, i => Part { id: "P{n}-{i}" })
-    _ = registrar.post("/machines", :json(json.encode(Machine { serial: "SN-{n}", parts })))
+    parts = List.filled_by(parts_per_machine, i => Part { id: longest("P{n}-{i}") })
+    machine = Machine { serial: n.zero_pad(32), parts }
+    _ = registrar.post("/machines", :json(json.encode(machine)))
   })
 }
 
@@ -75,15 +82,15 @@ fn publish(engineer: web.Client, bulletin: Bulletin) {
   _ = engineer.post("/bulletins", :json(json.encode(bulletin)))
 }
 
-// Bulletin 1 is about every part, and the last one replaces it for SN-0 to SN-999.
+// Bulletin 1 is about every part, and the last one replaces it for the first 1,000 machines.
 fn publish_all(engineer: web.Client) {
-  publish(engineer, Bulletin { targets: [Target { part: Batch { batch: "B1" } }] })
+  publish(engineer, Bulletin { targets: [Target { part: Batch {} }] })
   _ = tasks.map_index(other_bulletins, 16, n => {
     beyond = Target { serials: Range { from: "{machine_count + n}", to: "99999" } }
     other_batch = Target { part: Batch { batch: "C{n}" } }
 
     // Suppliers of other kinds of part use the same batch code.
-    other_kinds = List.filled_by(20, i => Target { part: Batch { kind: "FAN{i}", batch: "B1" } })
+    other_kinds = List.filled_by(20, i => Target { part: Batch { kind: "FAN{i}" } })
     publish(engineer, Bulletin { targets: [beyond, other_batch] + other_kinds })
   })
 
@@ -103,7 +110,7 @@ fn list(owner: web.Client) -> List<(Int, Int)> {
   var found = List<(Int, Int)>(), cursor = ""
   loop {
     began = Clock.monotonic()
-    reply = owner.request("/my/bulletins?from={cursor}", web.Request { max_body: 1 << 28 })
+    reply = owner.request("/my/bulletins?from={cursor}", web.Request { max_body: 1 << 30 })
     Log.line("a page of {reply.body.size} bytes took {Clock.monotonic() - began}")
     page = json.decode<Page>(reply.body)
     for notice in page.bulletins { found.push((notice.number, notice.machines.size)) }
