@@ -16,6 +16,7 @@ fn longest(code: Str) -> Text { code.pad_end(64, '_') }
 const aria = longest("ARIA")
 const disk = longest("DISK")
 const suspect = longest("B1")
+const last_serial = (machine_count - 1).zero_pad(32)
 
 data Login is Json { name: Text, password: Text = "a long password" }
 data Session is Json { token: Text }
@@ -82,9 +83,13 @@ fn publish(engineer: web.Client, bulletin: Bulletin) {
   _ = engineer.post("/bulletins", :json(json.encode(bulletin)))
 }
 
-// Bulletin 1 is about every part, and the last one replaces it for the first 1,000 machines.
+// Bulletins 1 and 2 are about every part, so a page has both in memory as it finds where to end.
+// The last one replaces them for the first 1,000 machines.
 fn publish_all(engineer: web.Client) {
-  publish(engineer, Bulletin { targets: [Target { part: Batch {} }] })
+  for _ in 0..2 {
+    publish(engineer, Bulletin { targets: [Target { part: Batch {} }] })
+  }
+
   _ = tasks.map_index(other_bulletins, 16, n => {
     beyond = Target { serials: Range { from: "{machine_count + n}", to: "99999" } }
     other_batch = Target { part: Batch { batch: "C{n}" } }
@@ -122,13 +127,21 @@ fn main() {
   var server = start()
   owner = enter("/join", "ann")
   register_fleet(hire("registrar"))
-  publish_all(hire("engineer"))
+  engineer = hire("engineer")
+  publish_all(engineer)
 
   _ = exec.stop(server, :kill, 0s)
   server = start()
-  if list(owner) != [(other_bulletins + 2, 1_000), (1, machine_count - 1_000)] {
+  rest = machine_count - 1_000
+  if list(owner) != [(other_bulletins + 3, 1_000), (2, rest), (1, rest)] {
     panic("the owner's list is wrong")
   }
+
+  // Whatever was accepted can be read back, by the largest page of each other list.
+  whole = web.Request { max_body: 1 << 30 }
+  _ = owner.request("/my/machines?limit=200", whole)
+  _ = owner.request("/machines/{last_serial}/bulletins?limit=200", whole)
+  _ = engineer.request("/bulletins?limit=200", whole)
 
   if exec.stop(server, :term, 30s) is not :exited(0) { panic("the server didn't stop cleanly") }
 }
