@@ -14,8 +14,10 @@ import ./reasons { explains, Reason }
 import ./state { Bulletin, database, State }
 
 pub fn add_routes(edit router: http.Router<Text>) {
-  // The largest fleet, with every part suspect, needs more than a request's usual memory.
-  router.with(http.Options { memory: 1 << 30 }, group => group.read("GET /my/bulletins", list_own))
+  // A notice isn't split between pages. For the largest fleet, with the longest labels and every
+  // part suspect, it's over 400 MB, which needs more than a request's usual memory and CPU time.
+  largest = http.Options { memory: 4 << 30, cpu: 5s }
+  router.with(largest, group => group.read("GET /my/bulletins", list_own))
   router.read("GET /machines/:serial/bulletins", list_for_machine)
 }
 
