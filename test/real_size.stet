@@ -72,10 +72,10 @@ fn hire(role: Str) -> web.Client {
 }
 
 fn register_fleet(registrar: web.Client) {
+  parts = List.filled_by(parts_per_machine, i => Part { id: longest("P####-{i}") })
+  template = json.encode(Machine { serial: "####".pad_start(32, '0'), parts })
   _ = tasks.map_index(machine_count, 16, n => {
-    parts = List.filled_by(parts_per_machine, i => Part { id: longest("P{n}-{i}") })
-    machine = Machine { serial: n.zero_pad(32), parts }
-    _ = registrar.post("/machines", :json(json.encode(machine)))
+    _ = registrar.post("/machines", :json(template.replace("####", n.zero_pad(4))))
   })
 }
 
