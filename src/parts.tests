@@ -62,3 +62,14 @@ test "a machine that lists one id twice isn't saved, and nor are its parts" with
     expect rita.get("/parts/P1").status() == 404
   })
 }
+
+test "a part's id can't be . or .., which no path can name" with scenarios {
+  with_server(() => {
+    (rita, _) = (hire("rita", "registrar"), sign_up("ann"))
+    for id in [".", ".."] {
+      part = `{"id":"@","kind":"FAN","batch":"B1"}`.replace("@", id)
+      expect rita.post("/parts", part).status() == 400
+      expect rita.post("/machines", machine_with([part])).status() == 400
+    }
+  })
+}
