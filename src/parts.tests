@@ -73,3 +73,29 @@ test "a part's id can't be . or .., which no path can name" with scenarios {
     }
   })
 }
+
+// Every label of one to three characters, with one character from each class that a label may have.
+fn short_labels() -> List<Text> {
+  one: List<Text> = ["A", "1", "-", "_", "."]
+  two = one.flat_map(first => one.map(last => first + last))
+  one + two + two.flat_map(start => one.map(last => start + last))
+}
+
+test "whatever is registered can be looked up and corrected by its label" with scenarios {
+  with_server(() => {
+    rita = hire("rita", "registrar")
+    for label in short_labels() {
+      part = `{"id":"@","kind":"FAN","batch":"B1"}`.replace("@", label)
+      is_registered = rita.post("/parts", part).status() == 201
+      expect (rita.get("/parts/{label}").status() == 200) == is_registered
+      expect (rita.put("/parts/{label}", `{"kind":"FAN","batch":"B2"}`).status() == 200)
+        == is_registered
+      expect is_registered or label.bytes.all(byte => byte == '.')
+
+      if rita.post("/machines", `{"serial":"@","model":"ARIA"}`.replace("@", label)).status()
+          == 201 {
+        expect rita.patch("/machines/{label}", `{"model":"BRIO"}`).text_at("serial") == label
+      }
+    }
+  })
+}
