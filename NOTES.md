@@ -26,7 +26,8 @@
 
 ## Other rules
 - Labels (serial numbers, models, kinds, batches and part ids) ignore case, and are shown in capitals.
-  They have letters, digits, hyphens, underscores and dots: up to 64, or 32 in a serial number.
+  They have letters, digits, hyphens, underscores and dots: up to 64, or 32 in a serial number. A new
+  part's id can't be `.` or `..`.
 - A serial number is unique across all models, and a part's id across all kinds. SN-7 and SN-007 are
   different machines, though any range has both or neither. Machines are listed in numeric order.
 - A range can't end before it starts.

@@ -5,7 +5,7 @@ import server/http { Created, Reply, Request, Response, SignedIn, Staff }
 import server/saved_state { Tx }
 import server/verbs { Verbs }
 import ./access
-import ./hardware { FittedMachine, Part }
+import ./hardware { FittedMachine, NewPart }
 import ./labels { Code, Serial }
 import ./paging { Paging }
 import ./state { database, Machine }
@@ -23,7 +23,7 @@ fn owner_named(tx: Tx, name: Text?) -> Text? {
   error.check_field("owner", tx.members.by_name(try name), "isn't a member's name").id
 }
 
-data NewMachine is Json { serial: Serial, model: Code, owner: Text?, parts: List<Part> = [] }
+data NewMachine is Json { serial: Serial, model: Code, owner: Text?, parts: List<NewPart> = [] }
 
 fn register(caller: Staff<Text>, request: Request, new: NewMachine) -> Response {
   database.write(request, caller, (state, tx) => {

@@ -4,7 +4,7 @@ import json { Json }
 import server/http { Created, Reply, Request, Response, Staff }
 import server/verbs { Verbs }
 import ./access
-import ./hardware { Part }
+import ./hardware { NewPart }
 import ./labels { Code, Serial }
 import ./state { database, PartRecord }
 
@@ -21,7 +21,7 @@ fn describe(id: Code, record: PartRecord) -> PartResponse {
   PartResponse { id, kind: record.kind, batch: record.batch, machine: record.machine }
 }
 
-fn register_spare(caller: Staff<Text>, request: Request, part: Part) -> Response {
+fn register_spare(caller: Staff<Text>, request: Request, part: NewPart) -> Response {
   database.write(request, caller, (state, tx) => {
     access.permit(tx.role, :add_spare)
     state.add_parts([part], none)

@@ -4,7 +4,7 @@ import server/saved_state { Tx }
 import server/store
 import ./changes
 import ./fleet { are_in_order }
-import ./hardware { FittedMachine, Part }
+import ./hardware { FittedMachine, NewPart, Part }
 import ./labels { Code, Serial }
 import ./targets { Target }
 
@@ -151,7 +151,7 @@ pub fn State.owned_by(self, owner: Str) -> List<FittedMachine> {
 }
 
 // Registers new parts, in a machine or as spares.
-pub fn State.add_parts(edit self, new: [Part], machine: Serial?) {
+pub fn State.add_parts(edit self, new: [NewPart], machine: Serial?) {
   claim identical(self, State { ..old self, parts: @parts })
   claim only_adds_parts(old self, self, machine)
   claim if succeeds { adds_just(old self, self, new, machine) }
