@@ -116,7 +116,6 @@ pub fn Fleet.hit_by_any(self, targets: [Target]) -> List<Bool> {
 
   var marks = List.filled(@machines.size, false)
   for done, target in targets {
-    invariant marks.size == @machines.size
     invariant every at, machine in @machines {
       marks[at] == any earlier in targets[..done] { is_hit(machine, earlier) }
     }
@@ -124,7 +123,6 @@ pub fn Fleet.hit_by_any(self, targets: [Target]) -> List<Bool> {
     spec before = marks
     found = @hit_by(target)
     for marked, at in found {
-      invariant marks.size == before.size
       invariant every i in 0..marks.size { marks[i] == (before[i] or found[..marked].has(i)) }
 
       marks[at] = true
