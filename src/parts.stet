@@ -4,7 +4,7 @@ import json { Json }
 import server/http { Created, Reply, Request, Response, Staff }
 import server/verbs { Verbs }
 import ./access
-import ./hardware { NewPart }
+import ./hardware { NewPart, Part }
 import ./labels { Code, Serial }
 import ./state { database, PartRecord }
 
@@ -21,10 +21,10 @@ fn describe(id: Code, record: PartRecord) -> PartResponse {
   PartResponse { id, kind: record.kind, batch: record.batch, machine: record.machine }
 }
 
-fn register_spare(caller: Staff<Text>, request: Request, part: NewPart) -> Response {
+fn register_spare(caller: Staff<Text>, request: Request, part: Part) -> Response {
   database.write(request, caller, (state, tx) => {
     access.permit(tx.role, :add_spare)
-    state.add_parts([part], none)
+    state.add_parts([error.check_field("id", NewPart.of(part), "can't be . or ..")], none)
     Created(PartResponse { id: part.id, kind: part.kind, batch: part.batch, machine: none })
       .respond()
   })

@@ -68,8 +68,9 @@ test "a part's id can't be . or .., which no path can name" with scenarios {
     (rita, _) = (hire("rita", "registrar"), sign_up("ann"))
     for id in [".", ".."] {
       part = `{"id":"@","kind":"FAN","batch":"B1"}`.replace("@", id)
-      expect rita.post("/parts", part).status() == 400
-      expect rita.post("/machines", machine_with([part])).status() == 400
+      for reply in [rita.post("/parts", part), rita.post("/machines", machine_with([part]))] {
+        expect reply.status() == 400 and reply.text_at("message").contains(". or ..")
+      }
     }
   })
 }
