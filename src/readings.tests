@@ -1,0 +1,155 @@
+// What a reader is told when things change between two pages of a list of bulletins.
+import json
+import server/scenarios { kill, start, TestClient }
+import ./scenes { draft, hire, shown, sign_up, with_server }
+
+data People { ann: TestClient, engineer: TestClient, shop: TestClient, registrar: TestClient }
+
+const own_list = "/my/bulletins"
+const machine_list = "/machines/SN-1/bulletins"
+const aria = `[{"model":"ARIA"}]`
+const brio = `[{"model":"BRIO"}]`
+
+// Ann owns the ARIA SN-1, and Bo the BRIO SN-2. P1 is a spare fan from batch B7. Bulletins 1, 2 and
+// 3 are aimed at the model ARIA.
+fn set_up() -> People {
+  _ = sign_up("bo")
+  people = People {
+    ann: sign_up("ann"),
+    engineer: hire("eve", "engineer"),
+    shop: hire("sam", "shop"),
+    registrar: hire("rita", "registrar"),
+  }
+
+  people.register("SN-1", "ARIA", "ann")
+  people.register("SN-2", "BRIO", "bo")
+  expect people.shop.post("/parts", `{"id":"P1","kind":"FAN","batch":"B7"}`).status() == 201
+  for _ in 0..3 { people.publish(aria) }
+  people
+}
+
+fn People.register(self, serial: Str, model: Str, owner: Str) {
+  machine = json.object().put("serial", serial).put("model", model).put("owner", owner)
+  expect @registrar.post("/machines", machine.finish()).status() == 201
+}
+
+fn People.sell(self, serial: Str, owner: Str) {
+  sale = json.object().put("owner", owner).finish()
+  expect @registrar.patch("/machines/{serial}", sale).status() == 200
+}
+
+fn People.install_fan(self, serial: Str) {
+  expect @shop.post("/machines/{serial}/swaps", `{"installed":"P1"}`).status() == 201
+}
+
+fn People.publish(self, targets: Str, replaces: [Int] = []) {
+  expect @engineer.post("/bulletins", draft(targets, replaces)).status() == 201
+}
+
+fn People.withdraw(self, number: Int) {
+  expect @engineer.post("/bulletins/{number}/withdraw", "").status() == 200
+}
+
+data Listed { number: Int }
+data Page is json.Json { bulletins: List<Listed>, next: Text? }
+
+// Expects a page that has these bulletins, and returns its `next`.
+fn read_page(client: TestClient, path: Str, from: Str, numbers: [Int], limit: Int = 2) -> Text? {
+  reply = client.get("{path}?limit={limit}&from={from}")
+  expect reply.status() == 200
+  page = json.decode<Page>(reply.body)
+  expect page.bulletins.map(listed => listed.number) == numbers
+  page.next
+}
+
+fn begin(client: TestClient, path: Str = own_list) -> Text {
+  read_page(client, path, "", [3, 2]) else panic("the first page has no `next`")
+}
+
+fn expect_list_changed(client: TestClient, path: Str, from: Str) {
+  reply = client.get("{path}?limit=2&from={from}")
+  expect reply.status() == 409
+  expect reply.text_at("error") == "list_changed"
+  expect reply.text_at("message").contains("Start again without `from`")
+}
+
+test "a reading ends when a bulletin that it hasn't reached is replaced" with scenarios {
+  with_server(() => {
+    people = set_up()
+    (reader, path) = each((people.ann, own_list), (people.shop, machine_list))
+    from = begin(reader, path)
+    people.publish(aria, replaces: [1])
+    expect_list_changed(reader, path, from)
+
+    expect read_page(reader, path, "", [4, 3]) is some(next)
+      and read_page(reader, path, next, [2]) is none
+  })
+}
+
+test "a reading ends when a swap brings a replacement into force" with scenarios {
+  with_server(() => {
+    people = set_up()
+    people.publish(`[{"part":{"kind":"FAN","batch":"B7"}}]`, replaces: [1])
+    from = begin(people.ann)
+    people.install_fan("SN-1")
+    expect_list_changed(people.ann, own_list, from)
+    expect shown(people.ann) == ["4: SN-1", "3: SN-1", "2: SN-1"]
+  })
+}
+
+test "a reading ends when its reader gets another machine" with scenarios {
+  with_server(() => {
+    people = set_up()
+    people.publish(brio)
+    from = begin(people.ann)
+    people.sell("SN-2", "ann")
+    expect_list_changed(people.ann, own_list, from)
+    expect shown(people.ann) == ["4: SN-2", "3: SN-1", "2: SN-1", "1: SN-1"]
+  })
+}
+
+test "a reading outlasts other people's changes, a restart and another limit" with scenarios {
+  with_server(() => {
+    people = set_up()
+    from = begin(people.ann)
+    people.install_fan("SN-2")
+    people.register("SN-3", "BRIO", "bo")
+    people.publish(brio, replaces: [1])
+    kill()
+    start([])
+    for limit in [2, 200] {
+      expect read_page(people.ann, own_list, from, [1], limit) is none
+    }
+  })
+}
+
+test "a reading ends when a bulletin that it has passed is withdrawn" with scenarios {
+  with_server(() => {
+    people = set_up()
+    second = read_page(people.ann, own_list, "", [3], limit: 1) else panic("no second page")
+    third = read_page(people.ann, own_list, second, [2], limit: 1) else panic("no third page")
+    people.withdraw(3)
+    expect_list_changed(people.ann, own_list, third)
+  })
+}
+
+test "a machine that's sold during a reading gets 404" with scenarios {
+  with_server(() => {
+    people = set_up()
+    from = begin(people.ann, machine_list)
+    people.sell("SN-1", "bo")
+    for cursor in [from, "zz"] {
+      expect people.ann.get("{machine_list}?limit=2&from={cursor}").status() == 404
+    }
+  })
+}
+
+test "a `from` that isn't a `next` gets 400, and an empty one gives the first page" with scenarios {
+  with_server(() => {
+    people = set_up()
+    for path in [own_list, machine_list] {
+      for from in ["zz", "0", "2"] { expect people.ann.get("{path}?from={from}").status() == 400 }
+      expect read_page(people.ann, path, "", [3, 2, 1], limit: 50) is none
+    }
+  })
+}
