@@ -1,6 +1,6 @@
 // Runs generated histories on the server and on a plain model of SPEC.md. After every step, it
-// compares all that's in each owner's list and each machine's. The model calls none of the server's
-// code.
+// compares all that's in each owner's list and each machine's. Other histories happen between the
+// pages of those lists. The model calls none of the server's code.
 import json
 import server/scenarios { kill, start, TestClient }
 import ./scenes { hire, sign_up, with_server }
@@ -198,6 +198,14 @@ fn target_json(aim: Aim) -> Text {
 
 data Staff { registrar: TestClient, shop: TestClient, engineer: TestClient }
 
+fn hire_staff() -> Staff {
+  Staff {
+    registrar: hire("rita", "registrar"),
+    shop: hire("sam", "shop"),
+    engineer: hire("eve", "engineer"),
+  }
+}
+
 fn World.publish(edit self, staff: Staff, take aims: List<Aim>, backs: [Int]) {
   replaces = @picks(backs)
   number = @bulletins.size + 1
@@ -273,12 +281,7 @@ fn set_up(staff: Staff) -> World {
 fn play(steps: [Step]) {
   with_server(() => {
     owners = Owner.all.map(owner => sign_up(owner.name))
-    staff = Staff {
-      registrar: hire("rita", "registrar"),
-      shop: hire("sam", "shop"),
-      engineer: hire("eve", "engineer"),
-    }
-
+    staff = hire_staff()
     var world = set_up(staff)
     for step in steps {
       world.apply(staff, step)
@@ -309,4 +312,118 @@ test "corrections take machines in and out of narrow targets" with scenarios {
     :sell(:ten, :bo),
     :withdraw(0),
   ])
+}
+
+// A reading that isn't over. `computer` is the machine whose list it is, or none for the owner's.
+// `list` is that list as it stood at the first page, and `seen` counts the bulletins before `from`.
+data Reading {
+  owner: Owner,
+  computer: Computer?,
+  list: List<Notice>,
+  seen: Int = 0,
+  from: Text = "",
+  may_end: Bool = false,
+}
+
+fn World.computers_of(self, owner: Owner, only: Computer?) -> List<Computer> {
+  Computer.all.filter(computer => {
+    @owners[Int(computer)] == owner and (only is none or only == some(computer))
+  })
+}
+
+// All that a reading may be ended for: each of its machines, that machine's parts, and the
+// bulletins that cover it.
+fn World.concerning(self, reading: Reading) -> List<Text> {
+  var facts = List<Text>()
+  for computer in @computers_of(reading.owner, reading.computer) {
+    facts.push("{computer.serial} is a {@models[Int(computer)].model}")
+    for piece in Piece.all.filter(one => @places[Int(one)] == some(computer)) {
+      made = @batches[Int(piece)]
+      facts.push("it has {piece.name}, a {made.kind} from {made.batch}")
+    }
+
+    for at, bulletin in @bulletins {
+      if @covers(bulletin, computer) { facts.push("it's covered by {at + 1}") }
+    }
+  }
+
+  facts
+}
+
+// Asks for the reading's next page, and returns false if that's refused. A reading stays at its
+// last page, so that it's asked for again after later changes.
+fn World.read_on(self, edit reading: Reading, client: TestClient, limit: Int) -> Bool {
+  computers = @computers_of(reading.owner, reading.computer)
+  path = reading.computer.map(one => "/machines/{one.serial}/bulletins") else "/my/bulletins"
+  reply = client.get("{path}?limit={limit}&from={reading.from}")
+  if reading.computer is not none and computers.is_empty() {
+    expect reply.status() == 404
+    return false
+  }
+
+  if reply.status() == 409 {
+    expect reading.may_end and reply.text_at("error") == "list_changed"
+    return false
+  }
+
+  expect reply.status() == 200 and @expected(computers) == reading.list
+  page = json.decode<Page>(reply.body)
+  rest = reading.list[reading.seen..]
+  expect page.bulletins == rest.first_items(limit) and (page.next is none) == (rest.size <= limit)
+  if page.next is some(next) {
+    reading.seen += limit
+    reading.from = next
+  }
+
+  true
+}
+
+// Begins a reading of each list that has more than one bulletin.
+fn World.begin_readings(self, clients: [TestClient]) -> List<Reading> {
+  var readings = List<Reading>()
+  lists: List<(Owner, Computer?)> = [(:ann, none), (:bo, none)]
+  for (owner, computer) in lists + Computer.all.map(one => (@owners[Int(one)], some(one))) {
+    var reading = Reading { owner, computer, list: @expected(@computers_of(owner, computer)) }
+    if reading.list.size <= 1 { continue }
+    expect @read_on(edit reading, clients[Int(owner)], limit: 1)
+    readings.push(reading)
+  }
+
+  readings
+}
+
+// What happens between two pages, and the limit of the second.
+data Gap { steps: GapSteps, limit: GapLimit }
+type GapSteps = List<Step> where 1 <= it.size <= 3
+type GapLimit = Int where 1 <= it <= 2
+type Gaps = List<Gap> where it.size <= 8
+
+test "a reading gives its list as it stood at the first page, or ends for a change to that list" (
+  gaps: Gaps,
+) with scenarios {
+  set_time_limit(120s)
+  with_server(() => {
+    (clients, staff) = (Owner.all.map(owner => sign_up(owner.name)), hire_staff())
+    var world = set_up(staff), readings = List<Reading>()
+    for like in Computer.all { world.apply(staff, :publish(:model(like))) }
+    for like in Piece.all { world.apply(staff, :publish(:batch(like))) }
+    for gap in gaps {
+      readings.append(world.begin_readings(clients))
+      for step in gap.steps {
+        before = copy world
+        world.apply(staff, step)
+        for edit reading in readings {
+          if world.concerning(reading) != before.concerning(reading) { reading.may_end = true }
+        }
+      }
+
+      var going_on = List<Reading>()
+      for edit reading in readings {
+        client = clients[Int(reading.owner)]
+        if world.read_on(edit reading, client, gap.limit) { going_on.push(reading) }
+      }
+
+      readings = going_on
+    }
+  })
 }
