@@ -62,6 +62,7 @@ fn publish(caller: Staff<Text>, request: Request, new: NewBulletin) -> Response 
       replaces,
       published_by: tx.user_id,
       published_at: tx.now,
+      edition: state.new_edition(),
     }
 
     state.bulletins.insert(number, bulletin)
@@ -77,6 +78,7 @@ fn withdraw(caller: Staff<Text>, request: Request, number: Int) -> Response {
     var bulletin = error.found(state.bulletins.get(number))
     if bulletin.withdrawn_at is none {
       bulletin.withdrawn_at = tx.now
+      bulletin.edition = state.new_edition()
       state.bulletins.put(number, bulletin)
     }
 

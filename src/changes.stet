@@ -101,7 +101,14 @@ pub fn keep_bulletins(before: State, after: State) -> Bool {
   after.bulletins.all_changes(before.bulletins, (_, was, now) => {
     published = was else return true
     edited = now else return false
-    published.withdrawn_at is none and Bulletin { ..edited, withdrawn_at: none } == published
+    published.withdrawn_at is none and Bulletin { ..edited, withdrawn_at: none, edition: published.edition } == published
+  })
+}
+
+pub fn mark_editions(before: State, after: State) -> Bool {
+  after.edition >= before.edition and after.bulletins.all_changes(before.bulletins, (_, _, now) => {
+    bulletin = now else return true
+    before.edition < bulletin.edition <= after.edition
   })
 }
 

@@ -60,7 +60,8 @@ pub type Targets = List<Target> where 1 <= it.size <= 1_000
 pub type Replaced = List<Int> where it.size <= 100
 
 // Bulletins are numbered from 1, in the order that they're published. One is aimed at each machine
-// that any of its targets hits. `published_by` is a member's id.
+// that any of its targets hits. `published_by` is a member's id, and `edition` is the one that
+// published it or, once it's withdrawn, withdrew it.
 pub data Bulletin {
   title: Title,
   fault: Prose,
@@ -70,9 +71,10 @@ pub data Bulletin {
   published_by: Text,
   published_at: Moment,
   withdrawn_at: Moment? = none,
+  edition: Int = 0,
 }
 
-pub data BulletinIndexes { replaces: store.Index<Int> }
+pub data BulletinIndexes { replaces: store.Index<Int>, edition: store.Index<Int> }
 
 pub BulletinIndexes is store.Indexes<Int, Bulletin> {
   fn add_keys(edit self, _number: Int, bulletin: Bulletin) {
@@ -80,7 +82,12 @@ pub BulletinIndexes is store.Indexes<Int, Bulletin> {
       @replaces.has(older) == ((old @replaces).has(older) or bulletin.replaces.has(older))
     }
 
+    claim every key: Int {
+      @edition.has(key) == ((old @edition).has(key) or key == bulletin.edition)
+    }
+
     for older in bulletin.replaces { @replaces.add(older) }
+    @edition.add(bulletin.edition)
   }
 }
 
@@ -89,6 +96,9 @@ pub type State {
   pub parts: store.Table<Code, PartRecord, store.InMemory, PartIndexes> = store.Table(),
   pub swaps: store.Table<Text, Swap, store.InMemory, SwapIndexes> = store.Table(),
   pub bulletins: store.Table<Int, Bulletin, store.InMemory, BulletinIndexes> = store.Table(),
+
+  // Goes up each time that a bulletin is published or withdrawn.
+  pub edition: Int = 0,
 }
 
 pub State is store.Tables
@@ -148,6 +158,11 @@ pub fn State.owned_by(self, owner: Str) -> List<FittedMachine> {
   }
 
   owned.map(((serial, machine)) => @fitted(serial, machine))
+}
+
+pub fn State.new_edition(edit self) -> Int {
+  @edition += 1
+  @edition
 }
 
 // Registers new parts, in a machine or as spares.
@@ -220,7 +235,7 @@ pub State is saved_state.Stored {
 
   fn rules(before: State, after: State, edit tx: Tx) {
     // A new table won't compile until it's listed here.
-    State { machines: _, parts: _, swaps: _, bulletins: _ } = after
+    State { machines: _, parts: _, swaps: _, bulletins: _, edition: _ } = after
 
     nothing_removed =
       tx.keeps_rule("a machine or a part is never removed", changes.remove_nothing(before, after))
@@ -275,6 +290,12 @@ pub State is saved_state.Stored {
       changes.keep_bulletins(before, after),
     )
     proved require bulletins_fixed
+
+    editions_marked = tx.keeps_rule(
+      "a bulletin is published or withdrawn only in a new edition",
+      changes.mark_editions(before, after),
+    )
+    proved require editions_marked
 
     // A request may go over a quota, and then gets 409 with the message.
     tx.guard_rule(

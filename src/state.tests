@@ -179,20 +179,36 @@ test "only a shop records a swap, and it's never changed" {
   expect not is_allowed(role, state => state.swaps.remove("earlier"))
 }
 
+fn issue(edit state: State, number: Int, take issued: Bulletin) {
+  edition = state.new_edition()
+  state.bulletins.put(number, Bulletin { ..issued, edition })
+}
+
 test "only an engineer publishes" {
   (role, new) = (each(Role.all), bulletin(`[{"model":"BRIO"}]`))
-  expect is_allowed(role, state => state.bulletins.put(3, new)) == (role is :engineer)
+  expect is_allowed(role, state => issue(edit state, 3, new)) == (role is :engineer)
 }
 
 test "a published bulletin is never changed, except to withdraw it for good" {
-  expect is_allowed(:engineer, state => state.bulletins.put(1, withdrawn()))
-  expect not is_allowed(:engineer, state => state.bulletins.put(2, bulletin(`[{"model":"ARIA"}]`)))
-  expect not is_allowed(:engineer, state => state.bulletins.put(1, bulletin(`[{"model":"BRIO"}]`)))
+  expect is_allowed(:engineer, state => issue(edit state, 1, withdrawn()))
+  expect not is_allowed(:engineer, state => issue(edit state, 2, bulletin(`[{"model":"ARIA"}]`)))
+  expect not is_allowed(:engineer, state => issue(edit state, 1, bulletin(`[{"model":"BRIO"}]`)))
   expect not is_allowed(:engineer, state => state.bulletins.remove(1))
 }
 
 test "a bulletin replaces only older ones" {
   older = each(0..=4)
   new = bulletin(`[{"model":"BRIO"}]`, replaces: [older])
-  expect is_allowed(:engineer, state => state.bulletins.put(3, new)) == (older is 1 | 2)
+  expect is_allowed(:engineer, state => issue(edit state, 3, new)) == (older is 1 | 2)
+}
+
+test "a bulletin is published or withdrawn only in a new edition" {
+  (number, changed) = each((3, bulletin(`[{"model":"BRIO"}]`)), (1, withdrawn()))
+  (edition, latest) = (each(0..=2), each(0..=1))
+  expect (edition == 1 and latest == 1) == is_allowed(:engineer, state => {
+    state.edition = latest
+    state.bulletins.put(number, Bulletin { ..changed, edition })
+  })
+
+  expect not is_allowed(:engineer, state => { state.edition = -1 })
 }
