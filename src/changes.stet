@@ -101,7 +101,8 @@ pub fn keep_bulletins(before: State, after: State) -> Bool {
   after.bulletins.all_changes(before.bulletins, (_, was, now) => {
     published = was else return true
     edited = now else return false
-    published.withdrawn_at is none and Bulletin { ..edited, withdrawn_at: none, edition: published.edition } == published
+    published.withdrawn_at is none
+      and Bulletin { ..edited, withdrawn_at: none, edition: published.edition } == published
   })
 }
 

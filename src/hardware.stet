@@ -1,4 +1,5 @@
 // A machine as it's now fitted, which is all that a bulletin is judged against.
+import bytes { Bytes }
 import json { Json }
 import ./labels { Code, Serial }
 
@@ -13,4 +14,4 @@ pub type NewPart = Part
   where Text(it.id) != "." and Text(it.id) != "..", "can't have . or .. as its id"
 
 pub data FittedMachine { serial: Serial, model: Code, parts: List<Part> }
-pub FittedMachine is Json
+pub FittedMachine is Json, Bytes

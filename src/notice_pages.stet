@@ -2,22 +2,22 @@
 // it leaves out no row, and here a row that's left out is a warning that an owner never gets.
 part of notices
 
-// `next` is the number of the page's last bulletin, if older ones follow.
-pub data Page { bulletins: List<Notice>, next: Text? }
+// There's a `next` if older bulletins follow.
+pub data Page { bulletins: List<Notice>, next: Cursor? }
 Page is Json { writes_null = true }
 
 // A page ends before its notices take more memory than this, though it always has room for one.
 const max_page_bytes = 1 << 20
 
-// A cursor that isn't a number gets the first page.
-fn page_of(state: State, fleet: Fleet, wanted: Paging) -> Page {
-  claim is_page(result, state, fleet.machines, wanted.from)
-  claim result.bulletins.size <= wanted.limit
+fn page_of(state: State, fleet: Fleet, from: Cursor?, limit: PageSize) -> Page {
+  claim if succeeds { is_page(result, state, fleet.machines, from) }
+  claim if succeeds { result.bulletins.size <= limit }
 
+  start = readings.start_of(state, fleet, from)
   var bulletins = List<Notice>(), bytes = 0
-  for row in state.bulletins.all().before(wanted.from.to_int()).reversed() {
-    invariant are_listed(bulletins, state, fleet.machines, wanted.from)
-    invariant bulletins.size <= wanted.limit
+  for row in state.bulletins.all().before(from?.last).reversed() {
+    invariant are_listed(bulletins, state, fleet.machines, from)
+    invariant bulletins.size <= limit
     invariant every shown in bulletins {
       every number: Int {
         if _rest.rows_left().has(number) { number < shown.number }
@@ -25,20 +25,17 @@ fn page_of(state: State, fleet: Fleet, wanted: Paging) -> Page {
     }
 
     invariant every number: Int {
-      if concerns(state, number, fleet.machines) and follows(number, wanted.from) {
+      if concerns(state, number, fleet.machines) and follows(number, from) {
         _rest.rows_left().has(number) or any shown in bulletins { shown.number == number }
       }
     }
 
     found = notice(state, row.key(), fleet) else continue
-    prove follows(found.number, wanted.from)
+    prove follows(found.number, from)
     prove every shown in bulletins { shown.number > found.number }
     bytes += found.rough_bytes()
-    if bulletins.last() is some(last)
-        and (bulletins.size == wanted.limit or bytes > max_page_bytes) {
-      next = "{last.number}"
-      proof int_reads_back(last.number, 0)
-      return Page { bulletins, next }
+    if bulletins.last() is some(last) and (bulletins.size == limit or bytes > max_page_bytes) {
+      return Page { bulletins, next: Cursor { last: last.number, start } }
     }
 
     bulletins.push(found)
@@ -56,12 +53,17 @@ fn Notice.rough_bytes(self) -> Int {
 }
 
 // The bulletin comes after the cursor, in a list that has the newest first.
-spec fn follows(number: Int, cursor: Str) -> Bool {
-  if cursor.to_int() is some(last) { number < last } else { true }
+spec fn follows(number: Int, from: Cursor?) -> Bool {
+  if from is some(cursor) { number < cursor.last } else { true }
 }
 
 // The notices are right, in force, past the cursor and newest first.
-spec fn are_listed(listed: [Notice], state: State, machines: [FittedMachine], from: Str) -> Bool {
+spec fn are_listed(
+  listed: [Notice],
+  state: State,
+  machines: [FittedMachine],
+  from: Cursor?,
+) -> Bool {
   (every shown in listed {
     is_right(shown, state, machines)
       and concerns(state, shown.number, machines)
@@ -73,10 +75,10 @@ spec fn are_listed(listed: [Notice], state: State, machines: [FittedMachine], fr
 }
 
 // The page has just the bulletins in force from one cursor to the next, or to the end of the list.
-pub spec fn is_page(page: Page, state: State, machines: [FittedMachine], from: Str) -> Bool {
+pub spec fn is_page(page: Page, state: State, machines: [FittedMachine], from: Cursor?) -> Bool {
   are_listed(page.bulletins, state, machines, from)
     and (if page.next is some(next) {
-      page.bulletins.last() is some(last) and next.to_int() == some(last.number)
+      page.bulletins.last() is some(last) and next.last == last.number
     } else {
       true
     })
@@ -94,7 +96,7 @@ spec fn leaves(page: Page, number: Int) -> Bool {
 
 // The first page was asked for with no cursor, and each other with the `next` of the one before.
 pub spec fn are_read_in_turn(pages: [Page], state: State, machines: [FittedMachine]) -> Bool {
-  pages.size > 0 and is_page(pages[0], state, machines, "") and every i in 1..pages.size {
+  pages.size > 0 and is_page(pages[0], state, machines, none) and every i in 1..pages.size {
     pages[i - 1].next is some(from) and is_page(pages[i], state, machines, from)
   }
 }

@@ -9,7 +9,8 @@ import ./coverage { InForce, is_in_force, targets_of }
 import ./fleet { Fleet }
 import ./hardware { FittedMachine }
 import ./labels { Code, Serial }
-import ./paging { Paging }
+import ./paging { PageSize, Paging }
+import ./readings { Cursor }
 import ./reasons { explains, Reason }
 import ./state { Bulletin, database, State }
 
@@ -52,7 +53,7 @@ fn list_for_machine(
 fn notices(state: State, fleet: Fleet, wanted: Paging) -> Response {
   // A long reply is encoded here, inside the read, so that other requests get their turns
   // meanwhile.
-  http.json_of(200, page_of(state, fleet, wanted))
+  http.json_of(200, page_of(state, fleet, readings.cursor_in(wanted.from), wanted.limit))
 }
 
 // Returns none if the bulletin is in force for none of the fleet's machines.

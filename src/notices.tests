@@ -203,9 +203,10 @@ test "pages are filled past other people's bulletins, and end with the owner's l
     expect pages_of(people.ann, 1) == [[6], [5], [2]]
     expect pages_of(people.ann, 2) == [[6, 5], [2]]
     expect pages_of(people.ann, 3) == [[6, 5, 2]]
-    expect numbers_on(people.ann, "from=junk").0 == [6, 5, 2]
-    expect numbers_on(people.ann, "from={Int.max_value()}").0 == [6, 5, 2]
-    expect numbers_on(people.ann, "from={Int.min_value()}").0.is_empty()
+    for from in ["junk", "{Int.max_value()}", "{Int.min_value()}"] {
+      expect people.ann.get("/my/bulletins?from={from}").status() == 400
+    }
+
     expect [0, 201].all(limit => people.ann.get("/my/bulletins?limit={limit}").status() == 400)
   })
 }
@@ -222,7 +223,7 @@ test "long bulletins end a page early, and the next page has the rest" with scen
   })
 }
 
-test "publishing and withdrawing between two pages neither repeats nor skips the others"
+test "publishing and withdrawing between two pages ends the reading, and a new one has the rest"
     with scenarios {
   with_server(() => {
     people = set_up()
@@ -235,6 +236,7 @@ test "publishing and withdrawing between two pages neither repeats nor skips the
       expect people.engineer.post("/bulletins/{number}/withdraw", "").status() == 200
     }
 
-    expect next is some(cursor) and numbers_on(people.ann, "from={cursor}").0 == [3, 1]
+    expect next is some(cursor) and people.ann.get("/my/bulletins?from={cursor}").status() == 409
+    expect pages_of(people.ann, 2) == [[6, 5], [3, 1]]
   })
 }

@@ -153,3 +153,38 @@ test "a `from` that isn't a `next` gets 400, and an empty one gives the first pa
     }
   })
 }
+
+test "a `next` that's been cut short or added to gets 400" with scenarios {
+  with_server(() => {
+    people = set_up()
+    from = begin(people.ann)
+    for damaged in List.filled_by(from.size - 1, cut => "{from[..cut + 1]}")
+        + [from + "0", from + "00"] {
+      expect people.ann.get("{own_list}?from={damaged}").status() == 400
+    }
+  })
+}
+
+test "a `next` from another list, or from an edition that's been lost, gets 409" with scenarios {
+  with_server(() => {
+    people = set_up()
+    from = begin(people.ann)
+    expect_list_changed(people.shop, "/machines/SN-2/bulletins", from)
+
+    var lost = Cursor.read(from) else panic("a `next` can't be read")
+    lost.start.edition += 1
+    expect_list_changed(people.ann, own_list, "{lost}")
+  })
+}
+
+test "a reading outlasts a write that changes nothing" with scenarios {
+  with_server(() => {
+    people = set_up()
+    people.publish(aria)
+    people.withdraw(4)
+    from = begin(people.ann)
+    people.withdraw(4)
+    people.sell("SN-1", "ann")
+    expect read_page(people.ann, own_list, from, [1]) is none
+  })
+}
