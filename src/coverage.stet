@@ -50,7 +50,7 @@ pub fn in_force(state: State, number: Int, fleet: Fleet) -> List<InForce> {
 
   bulletin = state.bulletins.get(number) else return []
   if bulletin.withdrawn_at is not none { return [] }
-  if bulletin.targets.all(target => fleet.hit_by(target).is_empty()) { return [] }
+  if not fleet.is_hit_by(bulletin.targets) { return [] }
 
   hits = fleet.hits(bulletin.targets)
   is_replaced = fleet.hit_by_any(replacing_targets(state, number))

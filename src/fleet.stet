@@ -107,6 +107,15 @@ pub fn Fleet.hit_by(self, target: Target) -> [Int] {
   members[start..end]
 }
 
+// Whether any of the targets hits any of the machines.
+pub fn Fleet.is_hit_by(self, targets: [Target]) -> Bool {
+  claim result == any machine in @machines {
+    any target in targets { is_hit(machine, target) }
+  }
+
+  targets.any(target => not @hit_by(target).is_empty())
+}
+
 // For each machine, whether any of the targets hits it.
 pub fn Fleet.hit_by_any(self, targets: [Target]) -> List<Bool> {
   claim result.size == @machines.size

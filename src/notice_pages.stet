@@ -10,7 +10,12 @@ Page is Json { writes_null = true }
 const max_page_bytes = 1 << 20
 
 fn page_of(state: State, fleet: Fleet, from: Cursor?, limit: PageSize) -> Page {
+  claim succeeds == may_go_on(state, fleet.machines, from)
   claim if succeeds { is_page(result, state, fleet.machines, from) }
+  claim if succeeds and result.next is some(next) {
+    next.start == start_at(state, fleet.machines, from)
+  }
+
   claim if succeeds { result.bulletins.size <= limit }
 
   start = readings.start_of(state, fleet, from)
@@ -141,4 +146,68 @@ proof fn counted_once(listed: [Notice], number: Int) {
     == if (any shown in listed { shown.number == number }) { 1 } else { 0 }
 
   if listed.size > 0 { counted_once(listed[..listed.size - 1], number) }
+}
+
+// `page_of` gave this page, by its claims.
+spec fn is_given(page: Page, state: State, machines: [FittedMachine], from: Cursor?) -> Bool {
+  may_go_on(state, machines, from)
+    and is_page(page, state, machines, from)
+    and (if page.next is some(next) { next.start == start_at(state, machines, from) } else { true })
+}
+
+// Each page was given from its own state, and none was refused. They're all for the same machines,
+// which takes for granted that no other machines have the same hash.
+pub spec fn is_reading(pages: [Page], states: [State], machines: [FittedMachine]) -> Bool {
+  pages.size == states.size > 0
+    and is_given(pages[0], states[0], machines, none)
+    and every i in 1..pages.size {
+      comes_after(states[i], states[0])
+        and pages[i - 1].next is some(from)
+        and is_given(pages[i], states[i], machines, from)
+    }
+}
+
+// Whatever is published or withdrawn meanwhile, a reading gives the list as it stood at its first
+// page.
+pub proof fn a_reading_is_of_one_moment(pages: [Page], states: [State], machines: [FittedMachine]) {
+  require is_reading(pages, states, machines)
+  claim are_read_in_turn(pages, states[0], machines)
+
+  prove every i in 1..pages.size {
+    pages[i - 1].next is some(from) and is_page(pages[i], states[0], machines, from)
+  } by {
+    start_is_kept(pages, states, machines, i - 1)
+    page_is_as_it_was(pages[i], states[0], states[i], machines, pages[i - 1].next)
+  }
+}
+
+proof fn start_is_kept(pages: [Page], states: [State], machines: [FittedMachine], at: Int) {
+  require is_reading(pages, states, machines), 0 <= at < pages.size
+  decreases at
+  claim if pages[at].next is some(next) { next.start.edition == states[0].edition }
+
+  if at > 0 { start_is_kept(pages, states, machines, at - 1) }
+}
+
+proof fn page_is_as_it_was(
+  page: Page,
+  first: State,
+  later: State,
+  machines: [FittedMachine],
+  from: Cursor?,
+) {
+  require comes_after(later, first), has_no_news(later, machines, first.edition)
+  require is_page(page, later, machines, from)
+  claim is_page(page, first, machines, from)
+
+  prove every number: Int {
+    every machine in machines {
+      is_in_force(later, number, machine) == is_in_force(first, number, machine)
+    }
+  }
+
+  prove every shown in page.bulletins { is_right(shown, first, machines) } by {
+    unfold is_right(shown, first, machines)
+    unfold is_right(shown, later, machines)
+  }
 }

@@ -10,7 +10,7 @@ import ./fleet { Fleet }
 import ./hardware { FittedMachine }
 import ./labels { Code, Serial }
 import ./paging { PageSize, Paging }
-import ./readings { Cursor }
+import ./readings { comes_after, Cursor, has_no_news, may_go_on, start_at }
 import ./reasons { explains, Reason }
 import ./state { Bulletin, database, State }
 

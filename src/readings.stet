@@ -8,10 +8,11 @@ import sha256 { Sha256 }
 import ./fleet { Fleet }
 import ./hardware { FittedMachine }
 import ./state { State }
+import ./targets { is_hit }
 
 // What a reading's first page was worked out from. `machines` is a hash of just the list's own, so
 // a cursor says nothing of anyone else's.
-pub data Start { edition: Int, machines: [u8; 32] }
+pub data Start { edition: Size, machines: [u8; 32] }
 Start is Bytes
 
 // `last` is the number of the last bulletin that the reading has given.
@@ -32,8 +33,13 @@ pub fn cursor_in(from: Str) -> Cursor? {
   error.check_field("from", Cursor.read(from), "must be the `next` of the page before")
 }
 
+pub proof fn a_next_reads_back(next: Cursor) { claim cursor_in(next.text()) == some(next) }
+
 // Begins a reading, or goes on with the cursor's. Fails with 409 if its list may have changed.
 pub fn start_of(state: State, fleet: Fleet, from: Cursor?) -> Start {
+  claim succeeds == may_go_on(state, fleet.machines, from)
+  claim if succeeds { result == start_at(state, fleet.machines, from) }
+
   machines = fingerprint(fleet.machines)
   start = from?.start else return Start { edition: state.edition, machines }
 
@@ -50,6 +56,17 @@ pub fn start_of(state: State, fleet: Fleet, from: Cursor?) -> Start {
   start
 }
 
+pub spec fn start_at(state: State, machines: [FittedMachine], from: Cursor?) -> Start {
+  from?.start else Start { edition: state.edition, machines: fingerprint(machines) }
+}
+
+pub spec fn may_go_on(state: State, machines: [FittedMachine], from: Cursor?) -> Bool {
+  start = from?.start else return true
+  start.machines == fingerprint(machines)
+    and start.edition <= state.edition
+    and has_no_news(state, machines, start.edition)
+}
+
 fn fingerprint(machines: [FittedMachine]) -> [u8; 32] {
   var hash = Sha256.new()
   for machine in machines { hash.add(bytes.encode(machine)) }
@@ -58,10 +75,51 @@ fn fingerprint(machines: [FittedMachine]) -> [u8; 32] {
 
 // Whether a bulletin that's aimed at one of the machines has been published or withdrawn since this
 // edition.
-fn has_news(state: State, fleet: Fleet, edition: Int) -> Bool {
-  for row in state.bulletins.all_by(it => it.edition).after(edition) {
-    if row.value().targets.any(target => not fleet.hit_by(target).is_empty()) { return true }
+fn has_news(state: State, fleet: Fleet, edition: Size) -> Bool {
+  claim result != has_no_news(state, fleet.machines, edition)
+
+  for earlier in edition..state.edition {
+    invariant every number: Int {
+      if is_news(state, number, fleet.machines, edition) {
+        state.bulletins.row(number) is some(bulletin) and bulletin.edition > earlier
+      }
+    }
+
+    issued = state.bulletins.all_with_key(it => it.edition, earlier + 1).to_list()
+    if issued.any(((_, bulletin)) => fleet.is_hit_by(bulletin.targets)) { return true }
   }
 
   false
+}
+
+pub spec fn has_no_news(state: State, machines: [FittedMachine], edition: Int) -> Bool {
+  every number: Int { not is_news(state, number, machines, edition) }
+}
+
+spec fn is_news(state: State, number: Int, machines: [FittedMachine], edition: Int) -> Bool {
+  state.bulletins.row(number) is some(bulletin)
+    and edition < bulletin.edition <= state.edition
+    and any machine in machines {
+      any target in bulletin.targets { is_hit(machine, target) }
+    }
+}
+
+// Each bulletin that's been published or withdrawn since `first` has a later edition.
+pub spec fn comes_after(later: State, first: State) -> Bool {
+  later.edition >= first.edition and every number: Int {
+    later.bulletins.row(number) == first.bulletins.row(number)
+      or (later.bulletins.row(number) is some(now)
+        and first.edition < now.edition <= later.edition
+        and (if first.bulletins.row(number) is some(was) {
+          was.targets == now.targets
+        } else {
+          true
+        }))
+  }
+}
+
+// `State.rules` proves that of each change, so it holds after any number of them.
+pub proof fn changes_add_up(first: State, before: State, after: State) {
+  require comes_after(before, first), comes_after(after, before)
+  claim comes_after(after, first)
 }

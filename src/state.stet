@@ -6,6 +6,7 @@ import ./changes
 import ./fleet { are_in_order }
 import ./hardware { FittedMachine, NewPart, Part }
 import ./labels { Code, Serial }
+import ./readings { comes_after }
 import ./targets { Target }
 
 // `owner` is a member's id.
@@ -296,6 +297,9 @@ pub State is saved_state.Stored {
       changes.mark_editions(before, after),
     )
     proved require editions_marked
+    if not tx.skips_proof {
+      proved require comes_after(after, before)
+    }
 
     // A request may go over a quota, and then gets 409 with the message.
     tx.guard_rule(
