@@ -11,8 +11,9 @@ data People {
   shop: TestClient,
 }
 
-// Ann owns SN-1, Bo SN-2 and Cy SN-3. Each has a fan of the same number, such as P1 from B1. Bo's
-// list has two pages, and the others' bulletins lie between and after his.
+// Ann owns SN-1, Bo SN-2 and Cy SN-3. Each has a fan of the same number, such as P1 from B1. Ann's
+// list and Bo's have two pages, and the others' bulletins lie between and after his. Both have read
+// a first page before the secret, and the outsiders try each `next` after it.
 fn set_up(edit worlds: two_worlds.Worlds) -> People {
   (ann, bo, _) = (sign_up("ann"), sign_up("bo"), sign_up("cy"))
   (registrar, engineer) = (hire("rita", "registrar"), hire("eve", "engineer"))
@@ -23,12 +24,18 @@ fn set_up(edit worlds: two_worlds.Worlds) -> People {
     worlds.also_get(["/machines/SN-{number}", "/machines/SN-{number}/bulletins"])
   }
 
-  for batch in ["B3", "B2", "B1", "B2"] {
+  for batch in ["B1", "B3", "B2", "B1", "B2"] {
     targets = `[{"part":{"kind":"FAN","batch":"@"}}]`.replace("@", batch)
     expect engineer.post("/bulletins", draft(targets)).status() == 201
   }
 
   worlds.also_get(["/my/bulletins?limit=1", "/my/bulletins?limit=2", "/my/machines?limit=1"])
+  for reader in [ann, bo] {
+    from = reader.get("/my/bulletins?limit=1").text_at("next")
+    lists = ["/my/bulletins", "/machines/SN-1/bulletins", "/machines/SN-2/bulletins"]
+    worlds.also_get(lists.map(path => "{path}?from={from}"))
+  }
+
   People { ann, outsiders: [bo, anonymous()], registrar, shop: hire("sam", "shop") }
 }
 

@@ -30,6 +30,13 @@ fn set_up_customer(name: Str) -> Customer {
     published.push(engineer.post("/bulletins", bulletin).int_at("number"))
   }
 
+  // One more stays in force beside the last of those, so that each list has a second page.
+  expect engineer.post("/bulletins", draft(targets.replace("@", name))).status() == 201
+  for path in ["/my/bulletins", "/machines/{name}-1/bulletins"] {
+    from = owner.get("{path}?limit=1").text_at("next")
+    expect owner.get("{path}?from={from}").status() == 200
+  }
+
   Customer {
     people: [owner],
     staff: [logged_in("boss"), registrar, shop, engineer],
