@@ -1,4 +1,5 @@
 import server/scenarios { TestClient }
+import ./samples
 import ./scenes { draft, hire, shown, sign_up, with_server }
 
 data People {
@@ -239,4 +240,25 @@ test "publishing and withdrawing between two pages ends the reading, and a new o
     expect next is some(cursor) and people.ann.get("/my/bulletins?from={cursor}").status() == 409
     expect pages_of(people.ann, 2) == [[6, 5], [3, 1]]
   })
+}
+
+// This fails by running into a test's limit, if each page goes through all the bulletins.
+test "a long reading costs little behind many targets, even as others are published" {
+  machines = [samples.machine("SN-1", "ARIA")]
+  fleet = Fleet(machines)
+  misses = List.filled(299, `{"model":"BRIO"}`).join(",")
+  (own, other) = (samples.bulletin("[{misses},\{\"model\":\"ARIA\"}]"), samples.bulletin(fan_9))
+  var state = State {}, from: Cursor? = none
+  for number in 1..=2_000 { state.bulletins.insert(number, own) }
+  for number in reverse 1..=2_000 {
+    page = page_of(state, fleet, from, 1)
+    expect page.bulletins.map(listed => listed.number) == [number]
+    from = page.next
+    if number % 100 == 0 {
+      edition = state.new_edition()
+      state.bulletins.insert(2_000 + edition, Bulletin { ..other, edition })
+    }
+  }
+
+  expect from is none
 }

@@ -1,5 +1,6 @@
 // What a reader is told when things change between two pages of a list of bulletins.
 import json
+import tasks
 import server/scenarios { kill, start, TestClient }
 import ./scenes { draft, hire, shown, sign_up, with_server }
 
@@ -186,5 +187,26 @@ test "a reading outlasts a write that changes nothing" with scenarios {
     people.withdraw(4)
     people.sell("SN-1", "ann")
     expect read_page(people.ann, own_list, from, [1]) is none
+  })
+}
+
+test "a page that races a replacement has the older bulletin, or is refused" with scenarios {
+  with_server(() => {
+    people = set_up()
+    from = begin(people.ann)
+    replies = simulate(only: [], () => tasks.map_index(3, i => {
+      if i == 0 {
+        return people.engineer.post("/bulletins", draft(aria, replaces: [1]))
+      }
+
+      people.ann.get("{own_list}?from={from}")
+    }))
+
+    expect replies[0].status() == 201
+    for page in replies[1..] {
+      expect page.status() == 409 or page.int_at("bulletins.0.number") == 1
+    }
+
+    expect_list_changed(people.ann, own_list, from)
   })
 }
