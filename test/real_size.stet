@@ -123,6 +123,17 @@ fn list(owner: web.Client) -> List<(Int, Int)> {
   }
 }
 
+// Returns the status of the owner's second page, once the very last part has been taken out.
+fn status_after_swap(owner: web.Client, shop: web.Client) -> Int {
+  first = json.decode<Page>(owner.request("/my/bulletins", web.Request { max_body: 1 << 30 }).body)
+  cursor = first.next else panic("the owner's list has one page")
+  swap = json.object().put("removed", longest("P{machine_count - 1}-{parts_per_machine - 1}"))
+  _ = shop.post("/machines/{last_serial}/swaps", :json(swap.finish()))
+  :response(reply) = owner.send("/my/bulletins?from={cursor}", web.Request {})
+    else panic("the second page got no reply")
+  reply.status
+}
+
 fn main() {
   var server = start()
   owner = enter("/join", "ann")
@@ -143,5 +154,6 @@ fn main() {
   _ = owner.request("/machines/{last_serial}/bulletins?limit=200", whole)
   _ = engineer.request("/bulletins?limit=200", whole)
 
+  if status_after_swap(owner, hire("shop")) != 409 { panic("a reading outlasted a swap") }
   if exec.stop(server, :term, 30s) is not :exited(0) { panic("the server didn't stop cleanly") }
 }
