@@ -4,19 +4,23 @@
 None.
 
 ## What must always hold
-1. I'm shown every bulletin that's in force for one of my machines as it's now fitted, and no other.
-   Each is listed once, and names each machine once.
+1. I'm shown every bulletin that's open for one of my machines as it's now fitted, and no other. Open
+   means in force and not done. Each is listed once, and names each machine once.
 2. A bulletin about a part follows that part: out of the machine it left, and into the one it's in.
    A target that also names a model or a range follows its part only among those machines.
    A part is never in two machines, and it moves when, and only as, a recorded swap says.
 3. A replaced bulletin stays in force for exactly the machines that its replacement doesn't cover,
-   so a replacement never leaves me with no warning. If I read my list to its end without being told
-   to start again, I've seen exactly the list as it stood at one moment.
+   so a replacement never leaves me with no warning until its own remedy is done. If I read my list
+   to its end without being told to start again, I've seen exactly the list as it stood at one moment.
 4. Serial numbers compare by their numeric part, and both ends of a range are in it.
 5. The reason that I'm given is true of my machine, and names each suspect part in it.
-6. No other customer sees my machines, or can tell that one was registered, sold or repaired.
-   Neither a `next` nor being told to start again tells them anything about my machines.
-7. Only engineers publish, only shops move parts, and what they've recorded is never lost.
+6. No other customer sees my machines, or can tell that one was registered, sold or repaired, or had
+   a remedy. Neither a `next` nor being told to start again tells them anything about my machines.
+7. Only engineers publish, only shops move parts or record and undo remedies, and what they've
+   recorded is never lost.
+8. A remedy clears a warning only for the machine and the parts that the shop had before it. Any
+   suspect part that's fitted afterwards puts a warning on my list.
+9. A campaign has my machine open exactly when my list gives that bulletin for it.
 
 ## Other rules
 - Labels (serial numbers, models, kinds, batches and part ids) ignore case, and are shown in capitals.
@@ -41,16 +45,32 @@ None.
 - A reading of `/my/bulletins` or `/machines/:serial/bulletins` is a first page and the pages that
   `next` leads to. A later page gets 409 `list_changed` if the list's machines, their models or their
   parts aren't as they were at the first page, or if a bulletin that covers one of them has been
-  published or withdrawn since. Nothing else ends a reading, and it doesn't expire.
+  published or withdrawn since. So it does if a remedy has been recorded or undone on one of them, or
+  if a part that a remedy still counted for has been out of its machine, even if it's back. Nothing
+  else ends a reading, and it doesn't expire.
 - On those two lists, a `from` that hasn't the form of a `next` gets 400, and an empty one gives the
   first page. A `next` from a list of other machines gets 409.
-- A bulletin isn't marked as done for a machine. One about a part ends when the part is taken out, and
-  one about a model or a range lasts until it's replaced or withdrawn.
+- A bulletin that's in force for a machine is done if one of that machine's remedies for it meets all
+  of these: it hasn't been undone, the machine has the model that it had then, and each of the
+  machine's present suspect parts is in its `parts` and hasn't been out of the machine since.
+- For a remedy, a part is suspect if a target that hits the machine names its batch, in the bulletin or
+  in any that it replaces, directly or through others. A withdrawn bulletin's own targets don't count,
+  though what it replaced does. A reason names only the parts that the bulletin's own targets do.
+- Remedies don't alter what's in force, so a replacement that's done still ends the older bulletin. A
+  remedy counts only for its own bulletin, and counts again if that one comes back.
+- A remedy gets 409 `not_in_force` if its bulletin doesn't exist or isn't in force for the machine,
+  and otherwise 409 `already_done` if it's done. An undone remedy keeps its number, and can't be put
+  back. Undoing it again changes nothing.
+- A machine's remedies stay with it when it's sold. Its new owner reads them all, with the ids of parts
+  that have since left it, and its old owner reads none.
+- A campaign's pages aren't a reading. Each is as things stand when it's asked for. An empty `status`
+  gets 400.
 - A swap is refused with 409 unless its parts are recorded where it says. A part that's taken out
   becomes a spare. A swap takes effect when it's recorded, and a wrong one is put right by another.
-- Any shop may record a swap on any machine. A member has one role, and staff may own machines too.
-- A bulletin's machines are all on one page, which at the limits below is over 400 MB, and takes
-  about 2 GB of memory to make.
+- Any shop may record a swap or a remedy on any machine, and undo any remedy. A member has one role,
+  and staff may own machines too.
+- In an owner's list, a bulletin's machines are all on one page, which at the limits below is over
+  400 MB, and takes about 2 GB of memory to make.
 - If several of a bulletin's ranges hit a machine, its reason gives the first.
 - Someone else's machine gets 404, whatever its `from`, and even if it was the caller's when the
   reading began. A member who leaves gives up their machines, which stay registered.
