@@ -14,11 +14,11 @@ pub spec fn targets_of(state: State, number: Int) -> [Target] {
   }
 }
 
-spec fn covers(state: State, number: Int, machine: FittedMachine) -> Bool {
+pub spec fn covers(state: State, number: Int, machine: FittedMachine) -> Bool {
   any target in targets_of(state, number) { is_hit(machine, target) }
 }
 
-spec fn replaces(state: State, newer: Int, older: Int) -> Bool {
+pub spec fn replaces(state: State, newer: Int, older: Int) -> Bool {
   newer > older and state.bulletins.row(newer) is some(bulletin) and bulletin.replaces.has(older)
 }
 

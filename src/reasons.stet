@@ -23,10 +23,12 @@ pub fn reason_for(machine: FittedMachine, hits: [read Target]) -> Reason? {
   Reason {
     model: hits.first_where(target => target.model is not none)?.model,
     serials: hits.first_where(target => target.serials is not none)?.serials,
-    parts: machine.parts.filter(
-      part => hits.any(target => target.part is some(batch) and batch.has(part))
-    ),
+    parts: machine.parts.filter(part => names_batch_of(part, hits)),
   }
+}
+
+pub fn names_batch_of(part: Part, targets: [read Target]) -> Bool {
+  targets.any(target => target.part is some(batch) and batch.has(part))
 }
 
 // The reason isn't empty, is true of the machine, comes from targets that hit it, and leaves out
@@ -62,7 +64,7 @@ spec fn is_hit_by_range(machine: FittedMachine, target: Target) -> Bool {
   is_hit(machine, target) and target.serials is not none
 }
 
-spec fn is_suspect(part: Part, machine: FittedMachine, targets: [Target]) -> Bool {
+pub spec fn is_suspect(part: Part, machine: FittedMachine, targets: [Target]) -> Bool {
   any target in targets {
     is_hit(machine, target) and target.part is some(batch) and is_from(part, batch)
   }
