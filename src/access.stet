@@ -14,12 +14,13 @@ pub table Role | rank: Int {
   admin        | 4
 }
 
-pub type Action = appoint | keep_register | add_spare | swap_parts | publish
+pub type Action = appoint | keep_register | add_spare | swap_parts | keep_remedies | publish
 
 table may(role: Role, action: Action) -> Bool {
   :admin     | :appoint                     => true
   :registrar | :keep_register or :add_spare => true
   :shop      | :swap_parts or :add_spare    => true
+  :shop      | :keep_remedies               => true
   :engineer  | :publish                     => true
   _          | _                            => false
 }

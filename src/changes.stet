@@ -2,7 +2,7 @@
 // between `before` and `after`.
 import ./access { Role }
 import ./labels { Code, Serial }
-import ./state { Bulletin, State }
+import ./state { Bulletin, RemedyRecord, State }
 
 pub fn remove_nothing(before: State, after: State) -> Bool {
   after.machines.all_changes(before.machines, (_, _, machine) => machine is not none)
@@ -110,6 +110,18 @@ pub fn mark_editions(before: State, after: State) -> Bool {
   after.edition >= before.edition and after.bulletins.all_changes(before.bulletins, (_, _, now) => {
     bulletin = now else return true
     before.edition < bulletin.edition <= after.edition
+  })
+}
+
+pub fn may_edit_remedies(before: State, after: State, rank: Int) -> Bool {
+  after.remedies.all_changes(before.remedies, (_, _, _) => rank == Role.shop.rank)
+}
+
+pub fn keep_remedies(before: State, after: State) -> Bool {
+  after.remedies.all_changes(before.remedies, (_, was, now) => {
+    recorded = was else return true
+    edited = now else return false
+    RemedyRecord { ..edited, undone_at: none } == recorded
   })
 }
 

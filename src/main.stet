@@ -15,6 +15,7 @@ import ./bulletins
 import ./machines
 import ./notices
 import ./parts
+import ./remedies
 import ./state { database }
 import ./swaps
 
@@ -24,6 +25,7 @@ fn add_routes(edit router: http.Router<Text>) {
   parts.add_routes(edit router)
   swaps.add_routes(edit router)
   bulletins.add_routes(edit router)
+  remedies.add_routes(edit router)
   notices.add_routes(edit router)
   router.health("/healthz", () => true)
 }

@@ -37,6 +37,11 @@ fn set_up_customer(name: Str) -> Customer {
     expect owner.get("{path}?from={from}").status() == 200
   }
 
+  remedies = "/machines/{name}-1/remedies"
+  remedy = `{"bulletin":#}`.replace("#", "{published[2]}")
+  expect shop.post(remedies, remedy).status() == 201
+  expect shop.post("{remedies}/1/undo", "").status() == 200
+
   Customer {
     people: [owner],
     staff: [logged_in("boss"), registrar, shop, engineer],

@@ -92,11 +92,23 @@ pub BulletinIndexes is store.Indexes<Int, Bulletin> {
   }
 }
 
+// A bulletin's remedy, as a shop carried it out. Its key is its machine and its number there.
+// `model` and `parts` are the machine's model and suspect parts at that moment.
+pub data RemedyRecord {
+  bulletin: Int,
+  model: Code,
+  parts: List<Code>,
+  recorded_by: Text,
+  at: Moment,
+  undone_at: Moment? = none,
+}
+
 pub type State {
   pub machines: store.Table<Serial, Machine, store.InMemory, MachineIndexes> = store.Table(),
   pub parts: store.Table<Code, PartRecord, store.InMemory, PartIndexes> = store.Table(),
   pub swaps: store.Table<Text, Swap, store.InMemory, SwapIndexes> = store.Table(),
   pub bulletins: store.Table<Int, Bulletin, store.InMemory, BulletinIndexes> = store.Table(),
+  pub remedies: store.Table<(Serial, Int), RemedyRecord> = store.Table(),
 
   // Goes up each time that a bulletin is published or withdrawn.
   pub edition: Int = 0,
@@ -159,6 +171,16 @@ pub fn State.owned_by(self, owner: Str) -> List<FittedMachine> {
   }
 
   owned.map(((serial, machine)) => @fitted(serial, machine))
+}
+
+// The number of the machine's latest remedy, or 0 if it has had none.
+pub fn State.last_remedy(self, serial: Serial) -> Int {
+  claim every number: Int {
+    if @remedies.row((serial, number)) is not none { number <= result }
+  }
+
+  for row in @remedies.all().under(serial).reversed() { return row.key().1 }
+  0
 }
 
 pub fn State.new_edition(edit self) -> Int {
@@ -236,7 +258,7 @@ pub State is saved_state.Stored {
 
   fn rules(before: State, after: State, edit tx: Tx) {
     // A new table won't compile until it's listed here.
-    State { machines: _, parts: _, swaps: _, bulletins: _, edition: _ } = after
+    State { machines: _, parts: _, swaps: _, bulletins: _, remedies: _, edition: _ } = after
 
     nothing_removed =
       tx.keeps_rule("a machine or a part is never removed", changes.remove_nothing(before, after))
@@ -300,6 +322,18 @@ pub State is saved_state.Stored {
     if not tx.skips_proof {
       proved require comes_after(after, before)
     }
+
+    remedy_rights = tx.keeps_rule(
+      "only a shop records or undoes a remedy",
+      changes.may_edit_remedies(before, after, tx.role),
+    )
+    proved require remedy_rights
+
+    remedies_fixed = tx.keeps_rule(
+      "a remedy is never removed or changed, except to undo it for good",
+      changes.keep_remedies(before, after),
+    )
+    proved require remedies_fixed
 
     // A request may go over a quota, and then gets 409 with the message.
     tx.guard_rule(

@@ -8,7 +8,7 @@ fn is_allowed(role: Role, make_edit: fn(edit State)) -> Bool {
 }
 
 // Returns the first rule that Ann breaks by making this edit in this role. She owns SN-1, which has
-// the part P1, and Bo owns SN-2. P0 is a spare.
+// the part P1 and two remedies, of which the second is undone. Bo owns SN-2. P0 is a spare.
 fn broken_rule(role: Role, make_edit: fn(edit State)) -> Text? {
   var before = State {}
   own(edit before, 1, "ann")
@@ -18,6 +18,8 @@ fn broken_rule(role: Role, make_edit: fn(edit State)) -> Text? {
   record_removal(edit before, "earlier", "P0")
   before.bulletins.put(1, bulletin(`[{"model":"ARIA"}]`))
   before.bulletins.put(2, withdrawn())
+  put_remedy(edit before, 1, standing())
+  put_remedy(edit before, 2, undone())
   var after = copy before, tx = saved_state.fake_tx("ann", Moment.epoch(), role.rank)
   make_edit(edit after)
   saved_state.run_rules(before, after, edit tx)
@@ -211,4 +213,39 @@ test "a bulletin is published or withdrawn only in a new edition" {
   })
 
   expect not is_allowed(:engineer, state => { state.edition = -1 })
+}
+
+fn put_remedy(edit state: State, number: Int, take remedy: RemedyRecord) {
+  state.remedies.put((serial("SN-1"), number), remedy)
+}
+
+fn standing() -> RemedyRecord {
+  RemedyRecord {
+    bulletin: 1,
+    model: code("ARIA"),
+    parts: [code("P1")],
+    recorded_by: "ann",
+    at: Moment.epoch(),
+  }
+}
+
+fn undone() -> RemedyRecord { RemedyRecord { ..standing(), undone_at: Moment.epoch() } }
+
+test "only a shop records or undoes a remedy" {
+  role = each(Role.all)
+  expect is_allowed(role, state => put_remedy(edit state, 3, standing())) == (role is :shop)
+  expect is_allowed(role, state => put_remedy(edit state, 1, undone())) == (role is :shop)
+}
+
+test "a remedy is never removed or changed, except to undo it for good" {
+  expect not is_allowed(:shop, state => state.remedies.remove((serial("SN-1"), each(1, 2))))
+
+  (number, changed) = each(
+    (1, RemedyRecord { ..standing(), bulletin: 2 }),
+    (1, RemedyRecord { ..undone(), parts: [] }),
+    (2, standing()),
+    (2, RemedyRecord { ..standing(), undone_at: Moment.epoch() + 1s }),
+  )
+
+  expect not is_allowed(:shop, state => put_remedy(edit state, number, changed))
 }
