@@ -125,6 +125,17 @@ pub fn keep_remedies(before: State, after: State) -> Bool {
   })
 }
 
+// A part that's new to the register needs no mark, since no remedy has its id.
+pub fn mark_fittings(before: State, after: State) -> Bool {
+  after.parts.all_changes(before.parts, (_, was, now) => {
+    earlier = was else return true
+    part = now else return true
+    serial = part.machine else return true
+    if earlier.machine == part.machine { return part.fitted_after == earlier.fitted_after }
+    part.fitted_after == after.last_remedy(serial)
+  })
+}
+
 pub fn fit_fleet_quota(before: State, after: State) -> Bool {
   after.machines.all_new_values(
     before.machines,

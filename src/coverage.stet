@@ -30,7 +30,8 @@ pub spec fn is_in_force(state: State, number: Int, machine: FittedMachine) -> Bo
   }
 }
 
-pub data InForce { machine: read FittedMachine, reason: Reason }
+// `at` is the machine's position in the fleet.
+pub data InForce { at: Int, machine: read FittedMachine, reason: Reason }
 
 // Returns those of the fleet's machines that the bulletin is in force for.
 pub fn in_force(state: State, number: Int, fleet: Fleet) -> List<InForce> {
@@ -41,7 +42,8 @@ pub fn in_force(state: State, number: Int, fleet: Fleet) -> List<InForce> {
   }
 
   claim every found in result {
-    fleet.machines.has(found.machine)
+    0 <= found.at < fleet.machines.size
+      and fleet.machines[found.at] == found.machine
       and is_in_force(state, number, found.machine)
       and explains(found.reason, found.machine, targets_of(state, number))
   }
@@ -58,12 +60,12 @@ pub fn in_force(state: State, number: Int, fleet: Fleet) -> List<InForce> {
   for at, machine in fleet.machines {
     invariant affected.all_distinct(found => found.machine.serial)
     invariant every found in affected {
-      any i in 0..at { fleet.machines[i] == found.machine }
+      0 <= found.at < at and fleet.machines[found.at] == found.machine
     }
 
     if is_replaced[at] { continue }
     reason = reason_for(machine, hits[at]) else continue
-    affected.push(InForce { machine, reason })
+    affected.push(InForce { at, machine, reason })
   }
 
   affected

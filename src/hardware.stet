@@ -13,5 +13,16 @@ pub Part is Json
 pub type NewPart = Part
   where Text(it.id) != "." and Text(it.id) != "..", "can't have . or .. as its id"
 
-pub data FittedMachine { serial: Serial, model: Code, parts: List<Part> }
-pub FittedMachine is Json, Bytes
+// A remedy that hasn't been undone. `model` is the one that the machine had then, and `parts` is
+// those of the remedy's that have been in the machine ever since.
+pub data Remedy { bulletin: Int, model: Code, parts: List<Code> }
+
+pub data FittedMachine {
+  serial: Serial,
+  model: Code,
+  parts: List<Part>,
+  remedies: List<Remedy> = [],
+}
+
+pub FittedMachine is Json { skip remedies }
+pub FittedMachine is Bytes { skip remedies }

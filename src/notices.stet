@@ -63,7 +63,7 @@ fn notice(state: State, number: Int, fleet: Fleet) -> Notice? {
     shown.number == number and is_right(shown, state, fleet.machines)
   }
 
-  machines = coverage.in_force(state, number, fleet).map((InForce { machine, reason }) => {
+  machines = coverage.in_force(state, number, fleet).map((InForce { machine, reason, .. }) => {
     Affected {
       serial: machine.serial,
       model: machine.model,

@@ -4,12 +4,12 @@ import json { Json }
 import server/http { Created, Reply, Request, Response, SignedIn, Staff }
 import server/verbs { Verbs }
 import ./access
-import ./coverage
 import ./fleet { Fleet }
 import ./hardware { FittedMachine }
 import ./labels { Code, Serial }
 import ./paging { Paging }
 import ./state { database, RemedyRecord, State }
+import ./status
 import ./suspects
 
 pub fn add_routes(edit router: http.Router<Text>) {
@@ -59,8 +59,11 @@ fn record(caller: Staff<Text>, request: Request, serial: Serial, new: NewRemedy)
 fn parts_to_remedy(state: State, bulletin: Int, machine: FittedMachine) -> List<Code> {
   machines = [machine]
   fleet = Fleet(machines)
-  if coverage.in_force(state, bulletin, fleet).is_empty() {
-    fail error.conflict("That bulletin isn't in force for this machine.", code: "not_in_force")
+  standings = status.standings(state, bulletin, fleet)
+  standing = standings.first()
+    else fail error.conflict("That bulletin isn't in force for this machine.", code: "not_in_force")
+  if standing.status is :done {
+    fail error.conflict("That bulletin is already done for this machine.", code: "already_done")
   }
 
   suspects.parts_for(state, bulletin, fleet)[0].map(part => part.id)

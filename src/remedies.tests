@@ -1,6 +1,7 @@
+import tasks
 import server/scenarios { kill, start }
 import ./scenes { hire, logged_in, with_server }
-import ./workshop { set_up, try_record }
+import ./workshop { People, set_up, try_record }
 
 test "a remedy is numbered for its machine, has its suspect parts, and outlasts a restart"
     with scenarios {
@@ -96,5 +97,37 @@ test "whatever fails, a remedy that got 201 is kept, and a retry saves it once" 
 
     expect try_record(keyed, 2, "SN-9").status() == 201
     expect people.ann.get("/machines/SN-9/remedies").int_at("remedies.size") == 1
+  })
+}
+
+fn People.expect_done(self, bulletin: Int, serial: Str) {
+  reply = try_record(@shop, bulletin, serial)
+  expect reply.status() == 409 and reply.text_at("error") == "already_done"
+}
+
+test "a remedy that's done can't be recorded again, until its part has been out" with scenarios {
+  with_server(() => {
+    people = set_up()
+    people.record(1, "SN-9")
+    people.record(2, "SN-9")
+    people.expect_done(2, "SN-9")
+
+    people.swap("SN-12", `{"installed":"D1","donor":"SN-9"}`)
+    people.swap("SN-9", `{"installed":"D1","donor":"SN-12"}`)
+    people.expect_done(1, "SN-9")
+    expect people.record(2, "SN-9").int_at("number") == 3
+    people.expect_done(2, "SN-9")
+  })
+}
+
+test "when two shops record the same remedy at once, only one succeeds" with scenarios {
+  with_server(() => {
+    shops = [set_up().shop, hire("sue", "shop")]
+    statuses = simulate(only: [], () => tasks.map_index(3, i => {
+      try_record(shops[i % 2], 1 + i / 2, "SN-9").status()
+    }))
+
+    expect statuses[..2].sorted() == [201, 409] and statuses[2] == 201
+    expect shops[0].get("/machines/SN-9/remedies").int_at("remedies.size") == 2
   })
 }

@@ -4,7 +4,7 @@ import server/saved_state { Tx }
 import server/store
 import ./changes
 import ./fleet { are_in_order }
-import ./hardware { FittedMachine, NewPart, Part }
+import ./hardware { FittedMachine, NewPart, Part, Remedy }
 import ./labels { Code, Serial }
 import ./readings { comes_after }
 import ./targets { Target }
@@ -20,8 +20,9 @@ pub MachineIndexes is store.Indexes<Serial, Machine> {
 }
 
 // Where a part is fitted is recorded here alone, so it can't be in two machines. A spare, or a part
-// that has been taken out, is in none.
-pub data PartRecord { kind: Code, batch: Code, machine: Serial? }
+// that has been taken out, is in none. `fitted_after` is the number of the last remedy that the
+// machine had before the part went in. No remedy up to that one counts for it.
+pub data PartRecord { kind: Code, batch: Code, machine: Serial?, fitted_after: Int = 0 }
 pub data PartIndexes { machine: store.Index<Serial> }
 
 pub PartIndexes is store.Indexes<Code, PartRecord> {
@@ -138,6 +139,33 @@ spec fn is_fitted_as(
         any part in fitted.parts { part.id == id }
       }
     })
+    and has_its_remedies(state, fitted)
+}
+
+// `fitted` has all the machine's remedies that haven't been undone, and no others.
+pub spec fn has_its_remedies(state: State, fitted: FittedMachine) -> Bool {
+  (every remedy in fitted.remedies {
+    any number: Int { stands_for(remedy, state, fitted.serial, number) }
+  })
+    and (every number: Int {
+      if state.remedies.row((fitted.serial, number)) is some(record) and record.undone_at is none {
+        any remedy in fitted.remedies { stands_for(remedy, state, fitted.serial, number) }
+      }
+    })
+}
+
+spec fn stands_for(remedy: Remedy, state: State, serial: Serial, number: Int) -> Bool {
+  state.remedies.row((serial, number)) is some(record)
+    and record.undone_at is none
+    and remedy.bulletin == record.bulletin
+    and remedy.model == record.model
+    and every id: Code {
+      remedy.parts.has(id)
+        == (record.parts.has(id)
+          and state.parts.row(id) is some(part)
+          and part.machine == some(serial)
+          and part.fitted_after < number)
+    }
 }
 
 pub fn State.fitted(self, serial: Serial, machine: Machine) -> FittedMachine {
@@ -145,7 +173,17 @@ pub fn State.fitted(self, serial: Serial, machine: Machine) -> FittedMachine {
 
   records = @parts.all_with_key(it => it.machine, serial).to_list()
   parts = records.map(((id, record)) => Part { id, kind: record.kind, batch: record.batch })
-  FittedMachine { serial, model: machine.model, parts }
+  standing =
+    @remedies.all().under(serial).to_list().filter(((_, record)) => record.undone_at is none)
+  remedies = standing.map((((_, number), record)) => Remedy {
+    bulletin: record.bulletin,
+    model: record.model,
+    parts: record.parts.filter(
+      id => records.any(((fitted, part)) => fitted == id and part.fitted_after < number)
+    ),
+  })
+
+  FittedMachine { serial, model: machine.model, parts, remedies }
 }
 
 pub fn State.owned_by(self, owner: Str) -> List<FittedMachine> {
@@ -334,6 +372,12 @@ pub State is saved_state.Stored {
       changes.keep_remedies(before, after),
     )
     proved require remedies_fixed
+
+    fittings_marked = tx.keeps_rule(
+      "a part that's fitted comes after its machine's remedies, and stays there",
+      changes.mark_fittings(before, after),
+    )
+    proved require fittings_marked
 
     // A request may go over a quota, and then gets 409 with the message.
     tx.guard_rule(

@@ -8,9 +8,10 @@ fn is_allowed(role: Role, make_edit: fn(edit State)) -> Bool {
 }
 
 // Returns the first rule that Ann breaks by making this edit in this role. She owns SN-1, which has
-// the part P1 and two remedies, of which the second is undone. Bo owns SN-2. P0 is a spare.
+// the part P1, and Bo owns SN-2. P0 is a spare. SN-0 has two remedies, and the second is undone.
 fn broken_rule(role: Role, make_edit: fn(edit State)) -> Text? {
   var before = State {}
+  own(edit before, 0, none)
   own(edit before, 1, "ann")
   own(edit before, 2, "bo")
   fit(edit before, 0, none)
@@ -216,7 +217,7 @@ test "a bulletin is published or withdrawn only in a new edition" {
 }
 
 fn put_remedy(edit state: State, number: Int, take remedy: RemedyRecord) {
-  state.remedies.put((serial("SN-1"), number), remedy)
+  state.remedies.put((serial("SN-0"), number), remedy)
 }
 
 fn standing() -> RemedyRecord {
@@ -238,7 +239,7 @@ test "only a shop records or undoes a remedy" {
 }
 
 test "a remedy is never removed or changed, except to undo it for good" {
-  expect not is_allowed(:shop, state => state.remedies.remove((serial("SN-1"), each(1, 2))))
+  expect not is_allowed(:shop, state => state.remedies.remove((serial("SN-0"), each(1, 2))))
 
   (number, changed) = each(
     (1, RemedyRecord { ..standing(), bulletin: 2 }),
@@ -248,4 +249,17 @@ test "a remedy is never removed or changed, except to undo it for good" {
   )
 
   expect not is_allowed(:shop, state => put_remedy(edit state, number, changed))
+}
+
+test "a part that's fitted comes after its machine's remedies, and stays there" {
+  fitted_after = each(0..=3)
+  part = PartRecord { kind: code("FAN"), batch: code("B1"), machine: serial("SN-0"), fitted_after }
+  expect (fitted_after == 2) == is_allowed(:shop, state => {
+    state.parts.put(code("P0"), part)
+    state.swaps.put("new", swap_in("SN-0", installed: "P0"))
+  })
+
+  expect (fitted_after == 0) == is_allowed(:shop, state => {
+    state.parts.put(code("P1"), PartRecord { ..part, machine: serial("SN-1") })
+  })
 }

@@ -102,6 +102,7 @@ fn move_part(edit state: State, id: Code, source: Serial?, destination: Serial?)
   var part = state.parts.get(id) else return false
   if part.machine != source { return false }
   part.machine = destination
+  part.fitted_after = if destination is some(serial) { state.last_remedy(serial) } else { 0 }
   state.parts.put(id, part)
   true
 }
