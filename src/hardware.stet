@@ -16,13 +16,23 @@ pub type NewPart = Part
 // A remedy that hasn't been undone. `model` is the one that the machine had then, and `parts` is
 // those of the remedy's that have been in the machine ever since.
 pub data Remedy { bulletin: Int, model: Code, parts: List<Code> }
+pub Remedy is Bytes
 
+// `remedies_recorded` also counts those that have been undone.
 pub data FittedMachine {
   serial: Serial,
   model: Code,
   parts: List<Part>,
   remedies: List<Remedy> = [],
+  remedies_recorded: Int = 0,
 }
 
-pub FittedMachine is Json { skip remedies }
-pub FittedMachine is Bytes { skip remedies }
+pub FittedMachine is Json {
+  skip remedies
+  skip remedies_recorded
+}
+
+pub FittedMachine is Bytes {
+  skip remedies
+  skip remedies_recorded
+}

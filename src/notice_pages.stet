@@ -62,7 +62,7 @@ spec fn follows(number: Int, from: Cursor?) -> Bool {
   if from is some(cursor) { number < cursor.last } else { true }
 }
 
-// The notices are right, in force, past the cursor and newest first.
+// The notices are right, open, past the cursor and newest first.
 spec fn are_listed(
   listed: [Notice],
   state: State,
@@ -79,7 +79,7 @@ spec fn are_listed(
     })
 }
 
-// The page has just the bulletins in force from one cursor to the next, or to the end of the list.
+// The page has just the open bulletins from one cursor to the next, or to the end of the list.
 pub spec fn is_page(page: Page, state: State, machines: [FittedMachine], from: Cursor?) -> Bool {
   are_listed(page.bulletins, state, machines, from)
     and (if page.next is some(next) {
@@ -110,7 +110,7 @@ spec fn times_on(page: Page, number: Int) -> Int {
   page.bulletins.count(shown => shown.number == number)
 }
 
-// Whatever their limits, the pages together give each bulletin in force once, and no other.
+// Whatever their limits, the pages together give each open bulletin once, and no other.
 pub proof fn pages_give_each_bulletin_once(
   pages: [Page],
   state: State,

@@ -1,11 +1,11 @@
-// The routes that list the bulletins in force for an owner's machines, or for one machine.
+// The routes that list the bulletins that are open for an owner's machines, or for one machine.
 part notice_pages
 
 import json { Json }
 import server/http { Request, Response, SignedIn }
 import server/verbs { Verbs }
 import ./access
-import ./coverage { InForce, is_in_force, targets_of }
+import ./coverage { is_in_force, targets_of }
 import ./fleet { Fleet }
 import ./hardware { FittedMachine }
 import ./labels { Code, Serial }
@@ -13,6 +13,7 @@ import ./paging { PageSize, Paging }
 import ./readings { comes_after, Cursor, has_no_news, may_go_on, start_at }
 import ./reasons { explains, Reason }
 import ./state { Bulletin, database, State }
+import ./status { is_open, Standing }
 
 pub fn add_routes(edit router: http.Router<Text>) {
   // A notice isn't split between pages. For the largest fleet, with the longest labels and every
@@ -23,6 +24,16 @@ pub fn add_routes(edit router: http.Router<Text>) {
 }
 
 pub data Affected { serial: Serial, model: Code, reason: Text, matched: Reason }
+
+pub fn affected_by(standing: Standing) -> Affected {
+  Standing { machine, reason, .. } = standing
+  Affected {
+    serial: machine.serial,
+    model: machine.model,
+    reason: reason.in_words(),
+    matched: reason,
+  }
+}
 
 // A bulletin as an owner sees it. It has their machines in place of its targets.
 pub data Notice {
@@ -56,20 +67,15 @@ fn notices(state: State, fleet: Fleet, wanted: Paging) -> Response {
   http.json_of(200, page_of(state, fleet, readings.cursor_in(wanted.from), wanted.limit))
 }
 
-// Returns none if the bulletin is in force for none of the fleet's machines.
+// Returns none if the bulletin is open for none of the fleet's machines.
 fn notice(state: State, number: Int, fleet: Fleet) -> Notice? {
   claim (result is not none) == concerns(state, number, fleet.machines)
   claim if result is some(shown) {
     shown.number == number and is_right(shown, state, fleet.machines)
   }
 
-  machines = coverage.in_force(state, number, fleet).map((InForce { machine, reason, .. }) => {
-    Affected {
-      serial: machine.serial,
-      model: machine.model,
-      reason: reason.in_words(),
-      matched: reason,
-    }
+  machines = status.standings(state, number, fleet).filter_map(standing => {
+    if standing.status is :open { affected_by(standing) } else { none }
   })
 
   if machines.is_empty() { return none }
@@ -78,11 +84,11 @@ fn notice(state: State, number: Int, fleet: Fleet) -> Notice? {
 }
 
 spec fn concerns(state: State, number: Int, machines: [FittedMachine]) -> Bool {
-  any machine in machines { is_in_force(state, number, machine) }
+  any machine in machines { is_open(state, number, machine) }
 }
 
 // The notice has its bulletin's words and date. It names once each of the machines that the
-// bulletin is in force for, with its model and the reason, and names no other.
+// bulletin is open for, with its model and the reason, and names no other.
 spec fn is_right(shown: Notice, state: State, machines: [FittedMachine]) -> Bool {
   opaque  // The proofs about pages don't need these details.
 
@@ -93,7 +99,7 @@ spec fn is_right(shown: Notice, state: State, machines: [FittedMachine]) -> Bool
     and shown.published_at == bulletin.published_at
     and shown.machines.all_distinct(affected => affected.serial)
     and (every machine in machines {
-      if is_in_force(state, shown.number, machine) {
+      if is_open(state, shown.number, machine) {
         any affected in shown.machines { affected.serial == machine.serial }
       }
     })
@@ -101,7 +107,7 @@ spec fn is_right(shown: Notice, state: State, machines: [FittedMachine]) -> Bool
       any machine in machines {
         machine.serial == affected.serial
           and machine.model == affected.model
-          and is_in_force(state, shown.number, machine)
+          and is_open(state, shown.number, machine)
           and affected.reason == affected.matched.in_words()
           and explains(affected.matched, machine, targets_of(state, shown.number))
       }

@@ -69,7 +69,15 @@ pub spec fn may_go_on(state: State, machines: [FittedMachine], from: Cursor?) ->
 
 fn fingerprint(machines: [FittedMachine]) -> [u8; 32] {
   var hash = Sha256.new()
-  for machine in machines { hash.add(bytes.encode(machine)) }
+  for machine in machines {
+    hash.add(bytes.encode(machine))
+
+    // These are added apart, so that a cursor from before there were remedies still works.
+    if machine.remedies_recorded > 0 {
+      hash.add(bytes.encode((machine.remedies_recorded, machine.remedies)))
+    }
+  }
+
   hash.digest()
 }
 

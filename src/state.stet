@@ -173,8 +173,8 @@ pub fn State.fitted(self, serial: Serial, machine: Machine) -> FittedMachine {
 
   records = @parts.all_with_key(it => it.machine, serial).to_list()
   parts = records.map(((id, record)) => Part { id, kind: record.kind, batch: record.batch })
-  standing =
-    @remedies.all().under(serial).to_list().filter(((_, record)) => record.undone_at is none)
+  recorded = @remedies.all().under(serial).to_list()
+  standing = recorded.filter(((_, record)) => record.undone_at is none)
   remedies = standing.map((((_, number), record)) => Remedy {
     bulletin: record.bulletin,
     model: record.model,
@@ -183,7 +183,7 @@ pub fn State.fitted(self, serial: Serial, machine: Machine) -> FittedMachine {
     ),
   })
 
-  FittedMachine { serial, model: machine.model, parts, remedies }
+  FittedMachine { serial, model: machine.model, parts, remedies, remedies_recorded: recorded.size }
 }
 
 pub fn State.owned_by(self, owner: Str) -> List<FittedMachine> {

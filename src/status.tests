@@ -1,0 +1,173 @@
+// What owners' lists give once remedies have been recorded.
+import server/scenarios { kill, start }
+import ./scenes { shown, with_server }
+import ./workshop { aria, People, set_up }
+
+const sn_9 = "/machines/SN-9/bulletins"
+
+// The reason for the newest bulletin in SN-9's list.
+fn People.first_reason(self) -> Text { @ann.get(sn_9).text_at("bulletins.0.machines.0.reason") }
+
+const both_disks = "It has DISK D1, from batch B7. It has DISK @, from batch B7."
+
+test "a list names only the machines that a bulletin is open for" with scenarios {
+  with_server(() => {
+    people = set_up()
+    people.record(1, "SN-9")
+    kill()
+    start([])
+    expect shown(people.ann) == ["2: SN-9", "1: SN-10"]
+
+    people.record(1, "SN-10")
+    expect shown(people.ann) == ["2: SN-9"]
+    expect people.ann.get("/machines/SN-10").body == `{"serial":"SN-10","model":"ARIA","parts":[]}`
+  })
+}
+
+test "a suspect part that's fitted after a remedy opens it, even if it was there before"
+    with scenarios {
+  with_server(() => {
+    people = set_up()
+    expect people.record(2, "SN-9").json_at("parts") == `["D1"]`
+    expect shown(people.ann, sn_9) == ["1: SN-9"]
+
+    people.swap("SN-9", `{"installed":"D2"}`)
+    expect shown(people.ann, sn_9) == ["2: SN-9", "1: SN-9"]
+    expect people.first_reason() == both_disks.replace("@", "D2")
+
+    people.swap("SN-9", `{"removed":"D2"}`)
+    expect shown(people.ann, sn_9) == ["1: SN-9"]
+
+    people.swap("SN-9", `{"removed":"D1"}`)
+    people.swap("SN-9", `{"installed":"D1"}`)
+    expect shown(people.ann, sn_9) == ["2: SN-9", "1: SN-9"]
+
+    expect people.record(2, "SN-9").int_at("number") == 2
+    expect shown(people.ann, sn_9) == ["1: SN-9"]
+  })
+}
+
+test "a remedy doesn't travel with a part" with scenarios {
+  with_server(() => {
+    people = set_up()
+    people.record(2, "SN-9")
+    people.swap("SN-11", `{"installed":"D1","donor":"SN-9"}`)
+    expect shown(people.bo) == ["2: SN-11"]
+  })
+}
+
+test "two remedies that each had one of the suspect parts don't add up" with scenarios {
+  with_server(() => {
+    people = set_up()
+    people.record(2, "SN-9")
+    for (part, batch) in [("D1", "B8"), ("D3", "B7"), ("D1", "B7")] {
+      correction = `{"kind":"DISK","batch":"@"}`.replace("@", batch)
+      expect people.registrar.put("/parts/{part}", correction).status() == 200
+      if part == "D3" { expect people.record(2, "SN-9").json_at("parts") == `["D3"]` }
+    }
+
+    expect shown(people.ann, sn_9) == ["2: SN-9", "1: SN-9"]
+  })
+}
+
+test "a replacement needs a remedy of its own, which answers for the older one's parts"
+    with scenarios {
+  with_server(() => {
+    people = set_up()
+    people.record(1, "SN-9")
+    people.publish(aria, replaces: [1, 2])
+    expect shown(people.ann) == ["3: SN-9 SN-10"]
+
+    expect people.record(3, "SN-9").json_at("parts") == `["D1"]`
+    expect people.record(3, "SN-10").json_at("parts") == `[]`
+    expect shown(people.ann).is_empty()
+
+    people.swap("SN-10", `{"installed":"D2"}`)
+    expect shown(people.ann) == ["3: SN-10"]
+
+    people.withdraw(3)
+    expect shown(people.ann) == ["2: SN-9 SN-10", "1: SN-10"]
+  })
+}
+
+test "a remedy counts for a machine's next owner, until it's undone" with scenarios {
+  with_server(() => {
+    people = set_up()
+    people.record(1, "SN-9")
+    people.change("SN-9", `{"owner":"bo"}`)
+    expect shown(people.bo) == ["2: SN-9"]
+
+    people.undo("SN-9", 1)
+    expect shown(people.bo) == ["2: SN-9", "1: SN-9"]
+  })
+}
+
+test "correcting a part's batch or a machine's model opens a bulletin again" with scenarios {
+  with_server(() => {
+    people = set_up()
+    people.record(2, "SN-9")
+    expect people.registrar.put("/parts/D3", `{"kind":"DISK","batch":"B7"}`).status() == 200
+    expect shown(people.ann, sn_9) == ["2: SN-9", "1: SN-9"]
+    expect people.first_reason() == both_disks.replace("@", "D3")
+
+    people.publish(`[{"serials":{"from":"SN-10","to":"SN-11"}}]`)
+    people.record(3, "SN-11")
+    expect shown(people.bo).is_empty()
+
+    people.change("SN-11", `{"model":"CORO"}`)
+    expect shown(people.bo) == ["3: SN-11"]
+
+    people.change("SN-11", `{"model":"BRIO"}`)
+    expect shown(people.bo).is_empty()
+  })
+}
+
+fn People.begin(self) -> Text { @ann.get("/my/bulletins?limit=1").text_at("next") }
+
+fn People.has_ended(self, from: Str) -> Bool {
+  reply = @ann.get("/my/bulletins?limit=1&from={from}")
+  expect reply.status() == 200
+    or (reply.status() == 409 and reply.text_at("error") == "list_changed")
+  reply.status() == 409
+}
+
+test "a reading ends when a remedy is recorded or undone on one of its machines" with scenarios {
+  with_server(() => {
+    people = set_up()
+    first = people.begin()
+    people.record(1, "SN-12")
+    page = people.ann.get("/my/bulletins?limit=1&from={first}")
+    expect page.int_at("bulletins.0.number") == 1 and page.int_at("bulletins.0.machines.size") == 2
+
+    people.record(1, "SN-10")
+    expect people.has_ended(first)
+
+    second = people.begin()
+    people.undo("SN-10", 1)
+    expect people.has_ended(first) and people.has_ended(second)
+
+    third = people.begin()
+    people.undo("SN-10", 1)
+    people.undo("SN-12", 1)
+    expect not people.has_ended(third)
+  })
+}
+
+test "a part that goes out and back ends a reading only if a remedy counted for it" with scenarios {
+  with_server(() => {
+    people = set_up()
+    people.publish(aria)
+    people.record(2, "SN-9")
+    from = people.begin()
+    for part in ["D3", "D1"] {
+      people.swap("SN-9", `{"removed":"@"}`.replace("@", part))
+      people.swap("SN-9", `{"installed":"@"}`.replace("@", part))
+      expect people.has_ended(from) == (part == "D1")
+    }
+  })
+}
+
+test "a `next` from the release before remedies still works" with scenarios {
+  from = "6202821905e7da0258205adbfe5c02548ef30257def7aaa9738d097498fc" + "c51b6e1bd5386b31c028f1fe"
+  with_server(() => { expect not set_up().has_ended(from) })
+}
