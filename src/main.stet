@@ -12,6 +12,7 @@ import server/saved_state
 import ./access { Role }
 import ./accounts
 import ./bulletins
+import ./campaigns
 import ./machines
 import ./notices
 import ./parts
@@ -27,6 +28,7 @@ fn add_routes(edit router: http.Router<Text>) {
   bulletins.add_routes(edit router)
   remedies.add_routes(edit router)
   notices.add_routes(edit router)
+  campaigns.add_routes(edit router)
   router.health("/healthz", () => true)
 }
 

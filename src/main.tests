@@ -42,6 +42,8 @@ fn set_up_customer(name: Str) -> Customer {
   expect shop.post(remedies, remedy).status() == 201
   expect shop.post("{remedies}/1/undo", "").status() == 200
 
+  expect engineer.get("/bulletins/{published[2]}/machines?status=open").int_at("machines.size") == 1
+
   Customer {
     people: [owner],
     staff: [logged_in("boss"), registrar, shop, engineer],
