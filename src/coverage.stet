@@ -55,7 +55,7 @@ pub fn in_force(state: State, number: Int, fleet: Fleet) -> List<InForce> {
   if not fleet.is_hit_by(bulletin.targets) { return [] }
 
   hits = fleet.hits(bulletin.targets)
-  is_replaced = fleet.hit_by_any(replacing_targets(state, number))
+  is_replaced = are_replaced(state, number, fleet)
   var affected = List<InForce>()
   for at, machine in fleet.machines {
     invariant affected.all_distinct(found => found.machine.serial)
@@ -71,24 +71,35 @@ pub fn in_force(state: State, number: Int, fleet: Fleet) -> List<InForce> {
   affected
 }
 
-// The targets of all the bulletins that replace this one.
-fn replacing_targets(state: State, number: Int) -> List<Target> {
-  claim every target in result {
-    any newer: Int {
-      replaces(state, newer, number) and targets_of(state, newer).has(target)
+// Those of a bulletin's targets that hit one of the fleet's machines. The others aren't copied,
+// since a campaign may go past 100,000 of them for each page.
+pub fn targets_in(state: State, number: Int, fleet: Fleet) -> List<Target> {
+  claim every target in result { targets_of(state, number).has(target) }
+  claim every target in targets_of(state, number) {
+    if any machine in fleet.machines { is_hit(machine, target) } { result.has(target) }
+  }
+
+  found = state.bulletins.read(number, bulletin => {
+    if bulletin.withdrawn_at is not none { return List<Target>() }
+    bulletin.targets.filter(target => not fleet.hit_by(target).is_empty())
+  })
+
+  found else []
+}
+
+// For each of the fleet's machines, whether a bulletin that replaces this one covers it.
+fn are_replaced(state: State, number: Int, fleet: Fleet) -> List<Bool> {
+  claim result.size == fleet.machines.size
+  claim every at, machine in fleet.machines {
+    result[at] == any newer: Int {
+      replaces(state, newer, number) and covers(state, newer, machine)
     }
   }
 
-  claim every newer: Int {
-    if replaces(state, newer, number) {
-      every target in targets_of(state, newer) { result.has(target) }
-    }
-  }
-
-  replacements = state.bulletins.all_with_key(it => it.replaces, number).to_list()
-  replacements
-    .filter(((newer, bulletin)) => newer > number and bulletin.withdrawn_at is none)
-    .flat_map(((_, bulletin)) => copy bulletin.targets)
+  replacements = state.bulletins.all_with_key(it => it.replaces, number).keys()
+  fleet.hit_by_any(
+    replacements.filter(newer => newer > number).flat_map(newer => targets_in(state, newer, fleet))
+  )
 }
 
 // The bulletin is in force for the machine, or one that descends from it by replacements is.

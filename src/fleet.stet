@@ -2,7 +2,7 @@
 // looking at the others, since a large owner's list may have to get past many thousands of targets.
 import ./hardware { FittedMachine }
 import ./labels { Code, numeric_part }
-import ./targets { hitting, is_hit, Target }
+import ./targets { hitting, is_hit, SerialRange, Target }
 
 // The machines that meet all that a target names, apart from its range.
 data Group { model: read Code?, kind: read Code?, batch: read Code? }
@@ -99,12 +99,21 @@ pub fn Fleet.hit_by(self, target: Target) -> [Int] {
     result.has(at) == (0 <= at < @machines.size and is_hit(@machines[at], target))
   }
 
+  if target.serials is some(range) and @lies_outside(range) { return [] }
+
   group = Group { model: target.model, kind: target.part?.kind, batch: target.part?.batch }
   members = @groups.get(group) else return []
   range = target.serials else return members
   start = members.partition_point(at => @machines[at].serial.number() < range.from.number())
   end = members.partition_point(at => @machines[at].serial.number() <= range.to.number())
   members[start..end]
+}
+
+// A campaign's batch spans few serial numbers, so this rules out most ranges without a search.
+fn Fleet.lies_outside(self, range: SerialRange) -> Bool {
+  first = @machines.first() else return true
+  last = @machines[@machines.size - 1]
+  range.to.number() < first.serial.number() or range.from.number() > last.serial.number()
 }
 
 // Whether any of the targets hits any of the machines.

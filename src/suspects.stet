@@ -5,7 +5,6 @@ import ./fleet { Fleet }
 import ./hardware { FittedMachine, Part }
 import ./reasons { is_suspect, names_batch_of }
 import ./state { State }
-import ./targets { is_hit, Target }
 
 // `newer` is `older`, or replaces it, directly or through others.
 pub spec fn descends(state: State, newer: Int, older: Int) -> Bool {
@@ -32,7 +31,10 @@ pub fn parts_for(state: State, number: Int, fleet: Fleet) -> List<List<read Part
     }
   }
 
-  inherited = lineage(state, number).keys().flat_map(older => part_targets(state, older, fleet))
+  inherited = lineage(state, number).keys().flat_map(older => {
+    coverage.targets_in(state, older, fleet).filter(target => target.part is not none)
+  })
+
   hits = fleet.hits(inherited)
   var found = List<List<read Part>>()
   for at, machine in fleet.machines {
@@ -60,16 +62,4 @@ fn lineage(state: State, number: Int) -> Set<Int> {
   }
 
   found
-}
-
-// Those of the bulletin's own targets that name a batch and hit one of the machines.
-fn part_targets(state: State, number: Int, fleet: Fleet) -> List<Target> {
-  found = state.bulletins.read(number, bulletin => {
-    if bulletin.withdrawn_at is not none { return List<Target>() }
-    bulletin.targets.filter(
-      target => target.part is not none and not fleet.hit_by(target).is_empty()
-    )
-  })
-
-  found else []
 }
