@@ -21,7 +21,11 @@ fn set_up(edit worlds: two_worlds.Worlds) -> People {
     `{"serial":"SN-#","model":"ARIA","owner":"@","parts":[{"id":"P#","kind":"FAN","batch":"B#"}]}`
   for (number, owner) in [("1", "ann"), ("2", "bo"), ("3", "cy")] {
     expect registrar.post("/machines", new.replace("#", number).replace("@", owner)).status() == 201
-    worlds.also_get(["/machines/SN-{number}", "/machines/SN-{number}/bulletins"])
+    worlds.also_get([
+      "/machines/SN-{number}",
+      "/machines/SN-{number}/bulletins",
+      "/machines/SN-{number}/remedies",
+    ])
   }
 
   for batch in ["B1", "B3", "B2", "B1", "B2"] {
@@ -113,5 +117,35 @@ test "whoever gets a part can't tell whose machine it came from" with scenarios 
       () => pass_through(shop, "SN-1"),
       () => pass_through(shop, "SN-3"),
     )
+  })
+}
+
+test "no other customer can tell that a remedy was recorded or undone on Ann's machine"
+    with scenarios {
+  set_time_limit(120s)
+  (path, body) = each(("remedies", `{"bulletin":4}`), ("remedies/1/undo", ""))
+  two_worlds.run(with_server, worlds => {
+    People { ann, outsiders, shop, .. } = set_up(edit worlds)
+    expect shop.post("/machines/SN-1/remedies", `{"bulletin":1}`).status() == 201
+    _ = worlds.secretly(ann, outsiders, () => shop.post("/machines/SN-1/{path}", body))
+
+    // A remedy's number would give the secret away, if all machines shared one count.
+    expect shop.post("/machines/SN-2/remedies", `{"bulletin":3}`).status() == 201
+  })
+}
+
+test "neither a seller nor whoever gets a part can tell that its machine had a remedy"
+    with scenarios {
+  set_time_limit(120s)
+  two_worlds.run(with_server, worlds => {
+    People { ann, outsiders, registrar, shop } = set_up(edit worlds)
+    expect registrar.patch("/machines/SN-2", `{"owner":"ann"}`).status() == 200
+    expect registrar.patch("/machines/SN-3", `{"owner":"bo"}`).status() == 200
+    _ = worlds.secretly(
+      ann,
+      outsiders,
+      () => shop.post("/machines/SN-2/remedies", `{"bulletin":3}`),
+    )
+    expect shop.post("/machines/SN-3/swaps", `{"installed":"P2","donor":"SN-2"}`).status() == 201
   })
 }

@@ -1,6 +1,6 @@
 // Runs generated histories on the server and on a plain model of SPEC.md. After every step, it
-// compares all that's in each owner's list and each machine's. Other histories happen between the
-// pages of those lists. The model calls none of the server's code.
+// compares all that's in each owner's list, each machine's and each campaign. Other histories
+// happen between the pages of the first two. The model calls none of the server's code.
 import json
 import server/scenarios { kill, start, TestClient }
 import ./scenes { hire, sign_up, with_server }
@@ -62,11 +62,25 @@ type Step =
   | sell(Computer, Owner)
   | correct_part(Piece, Piece)
   | correct_model(Computer, Computer)
+  | remedy(Back)
+  | remedy_all(Computer)
+  | undo(Back)
   | crash
 
 type Steps = List<Step> where it.size <= 20
 
 data Published { aims: List<Aim>, replaces: List<Int>, is_withdrawn: Bool = false }
+
+// `taken_out` has each piece that has left the computer since.
+data Remedied {
+  computer: Computer,
+  number: Int,
+  bulletin: Int,
+  model: Text,
+  pieces: List<Piece>,
+  taken_out: List<Piece> = [],
+  is_undone: Bool = false,
+}
 
 // `owners` and `models` are by Computer, `places` and `batches` by Piece, and `bulletins` by
 // number, counting from 1.
@@ -76,6 +90,7 @@ data World {
   places: List<Computer?>,
   batches: List<Piece> = [:fan_a, :fan_b, :fan_c, :disk],
   bulletins: List<Published> = [],
+  remedies: List<Remedied> = [],
 }
 
 // The pieces in this computer that are from this batch.
@@ -96,6 +111,38 @@ fn World.is_aimed(self, aim: Aim, computer: Computer) -> Bool {
 
 fn World.covers(self, bulletin: Published, computer: Computer) -> Bool {
   not bulletin.is_withdrawn and bulletin.aims.any(aim => @is_aimed(aim, computer))
+}
+
+fn World.is_in_force(self, number: Int, computer: Computer) -> Bool {
+  is_replaced = @bulletins.any(other => other.replaces.has(number) and @covers(other, computer))
+  @covers(@bulletins[number - 1], computer) and not is_replaced
+}
+
+fn World.is_suspect(self, piece: Piece, number: Int, computer: Computer) -> Bool {
+  bulletin = @bulletins[number - 1]
+  is_named = bulletin.aims.any(aim => {
+    @is_aimed(aim, computer)
+      and aim.terms().2 is some(like)
+      and @pieces_from(like, computer).has(piece)
+  })
+
+  (is_named and not bulletin.is_withdrawn)
+    or bulletin.replaces.any(older => @is_suspect(piece, older, computer))
+}
+
+fn World.suspects(self, number: Int, computer: Computer) -> List<Piece> {
+  Piece.all.filter(piece => @is_suspect(piece, number, computer))
+}
+
+fn World.is_done(self, number: Int, computer: Computer) -> Bool {
+  @remedies.any(remedy => {
+    remedy.computer == computer
+      and remedy.bulletin == number
+      and not remedy.is_undone
+      and remedy.model == @models[Int(computer)].model
+      and @suspects(number, computer)
+        .all(one => remedy.pieces.has(one) and not remedy.taken_out.has(one))
+  })
 }
 
 data Ends { from: Text, to: Text }
@@ -135,13 +182,9 @@ fn World.expected(self, computers: [Computer]) -> List<Notice> {
   var notices = List<Notice>()
   for at, bulletin in reverse @bulletins {
     number = at + 1
-    in_force = computers.filter(computer => {
-      is_replaced = @bulletins.any(other => other.replaces.has(number) and @covers(other, computer))
-      @covers(bulletin, computer) and not is_replaced
-    })
-
-    if in_force.is_empty() { continue }
-    machines = in_force.map(computer => @affected(bulletin, computer))
+    open = computers.filter(one => @is_in_force(number, one) and not @is_done(number, one))
+    if open.is_empty() { continue }
+    machines = open.map(computer => @affected(bulletin, computer))
     notices.push(Notice {
       number,
       title: "T{number}",
@@ -173,6 +216,35 @@ fn World.compare(self, owner: Owner, client: TestClient) {
     } else {
       expect client.get(path).status() == 404
     }
+  }
+}
+
+data Followed { serial: Text, model: Text, reason: Text, matched: Matched, status: Text }
+data CampaignPage is json.Json { machines: List<Followed>, next: Text? }
+
+fn followed(client: TestClient, number: Int, query: Str) -> List<Followed> {
+  var machines = List<Followed>(), cursor = ""
+  loop {
+    reply = client.get("/bulletins/{number}/machines?{query}&from={cursor}")
+    page = json.decode<CampaignPage>(reply.body)
+    machines.extend(page.machines)
+    cursor = page.next else return machines
+  }
+}
+
+fn World.compare_campaign(self, number: Int, client: TestClient) {
+  expected = Computer.all.filter(one => @is_in_force(number, one)).map(computer => {
+    Affected { serial, model, reason, matched } = @affected(@bulletins[number - 1], computer)
+    status = if @is_done(number, computer) { "done" } else { "open" }
+    Followed { serial, model, reason, matched, status }
+  })
+
+  expect followed(client, number, "limit=2") == expected
+  progress = client.get("/bulletins/{number}/progress")
+  for status in ["open", "done"] {
+    kept = expected.filter(machine => machine.status == status)
+    expect followed(client, number, "status={status}") == kept
+    expect progress.int_at(status) == kept.size
   }
 }
 
@@ -217,6 +289,37 @@ fn World.publish(edit self, staff: Staff, take aims: List<Aim>, backs: [Int]) {
   @bulletins.push(Published { aims, replaces })
 }
 
+fn World.remedy(edit self, staff: Staff, bulletin: Int, computer: Computer) {
+  body = json.object().put("bulletin", bulletin).finish()
+  reply = staff.shop.post("/machines/{computer.serial}/remedies", body)
+  if not @is_in_force(bulletin, computer) {
+    expect reply.status() == 409 and reply.text_at("error") == "not_in_force"
+  } else if @is_done(bulletin, computer) {
+    expect reply.status() == 409 and reply.text_at("error") == "already_done"
+  } else {
+    number = @remedies.count(remedy => remedy.computer == computer) + 1
+    pieces = @suspects(bulletin, computer)
+    expect reply.status() == 201 and reply.int_at("number") == number
+    expect reply.json_at("parts") == json.encode(pieces.map(one => one.name.upper_ascii()).sorted())
+    @remedies.push(Remedied {
+      computer,
+      number,
+      bulletin,
+      model: @models[Int(computer)].model,
+      pieces,
+    })
+  }
+}
+
+fn World.move(edit self, piece: Piece, place: Computer?) {
+  source = @places[Int(piece)]
+  for edit remedy in @remedies {
+    if source == some(remedy.computer) and source != place { remedy.taken_out.push(piece) }
+  }
+
+  @places[Int(piece)] = place
+}
+
 fn World.apply(edit self, staff: Staff, step: Step) {
   match step {
     :publish(aim) => @publish(staff, [aim], [])
@@ -231,12 +334,12 @@ fn World.apply(edit self, staff: Staff, step: Step) {
       if @places[Int(piece)] is some(donor) { swap = swap.put("donor", donor.serial) }
       status = staff.shop.post("/machines/{computer.serial}/swaps", swap.finish()).status()
       expect status == if @places[Int(piece)] == some(computer) { 400 } else { 201 }
-      @places[Int(piece)] = computer
+      @move(piece, computer)
     }
     :remove(piece) => if @places[Int(piece)] is some(computer) {
       swap = json.object().put("removed", piece.name).finish()
       expect staff.shop.post("/machines/{computer.serial}/swaps", swap).status() == 201
-      @places[Int(piece)] = none
+      @move(piece, none)
     }
     :sell(computer, owner) => {
       sale = json.object().put("owner", owner.name).finish()
@@ -252,6 +355,16 @@ fn World.apply(edit self, staff: Staff, step: Step) {
       correction = json.object().put("model", like.model).finish()
       expect staff.registrar.patch("/machines/{computer.serial}", correction).status() == 200
       @models[Int(computer)] = like
+    }
+    :remedy(back) => for number in @picks([back]) {
+      for computer in Computer.all { @remedy(staff, number, computer) }
+    }
+    :remedy_all(computer) => for number in 1..=@bulletins.size { @remedy(staff, number, computer) }
+    :undo(back) => if back < @remedies.size {
+      edit remedy = @remedies[@remedies.size - 1 - back]
+      path = "/machines/{remedy.computer.serial}/remedies/{remedy.number}/undo"
+      expect staff.shop.post(path, "").status() == 200
+      remedy.is_undone = true
     }
     :crash => {
       kill()
@@ -286,6 +399,7 @@ fn play(steps: [Step]) {
     for step in steps {
       world.apply(staff, step)
       for owner in Owner.all { world.compare(owner, owners[Int(owner)]) }
+      for number in 1..=world.bulletins.size { world.compare_campaign(number, staff.engineer) }
     }
   })
 }
@@ -294,6 +408,21 @@ test "each owner's and each machine's list agrees with a plain model" (steps: St
     with scenarios {
   set_time_limit(120s)
   play(steps)
+}
+
+// A generated history seldom has a remedy, and then a change to one of its parts.
+test "they agree after every machine has had its remedies" (steps: GapSteps, more: GapSteps)
+    with scenarios {
+  set_time_limit(120s)
+  remedied: List<Step> = [
+    :publish(:batch(:fan_a)),
+    :publish(:batch(:disk)),
+    :replace_two(0, :model(:nine), :batch(:fan_c)),
+    :remedy(0),
+    :remedy(1),
+  ]
+
+  play(remedied + steps + more)
 }
 
 // A generated history seldom has narrow targets that hit, and then a correction that matters to
@@ -331,8 +460,8 @@ fn World.computers_of(self, owner: Owner, only: Computer?) -> List<Computer> {
   })
 }
 
-// All that a reading may be ended for: each of its machines, that machine's parts, and the
-// bulletins that cover it.
+// All that a reading may be ended for: each of its machines, that machine's parts and
+// remedies, and the bulletins that cover it.
 fn World.concerning(self, reading: Reading) -> List<Text> {
   var facts = List<Text>()
   for computer in @computers_of(reading.owner, reading.computer) {
@@ -340,6 +469,10 @@ fn World.concerning(self, reading: Reading) -> List<Text> {
     for piece in Piece.all.filter(one => @places[Int(one)] == some(computer)) {
       made = @batches[Int(piece)]
       facts.push("it has {piece.name}, a {made.kind} from {made.batch}")
+    }
+
+    for remedy in @remedies.filter(one => one.computer == computer) {
+      facts.push("its remedy {remedy.number} is undone: {remedy.is_undone}")
     }
 
     for at, bulletin in @bulletins {
