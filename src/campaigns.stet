@@ -4,12 +4,13 @@ import format { Flat }
 import json { Json }
 import server/http { Request, Response, Staff }
 import server/verbs { Verbs }
+import ./coverage { is_in_force }
 import ./fleet { Fleet }
 import ./labels { Serial }
 import ./notices { Affected, affected_by }
 import ./paging { Paging }
 import ./state { database, State }
-import ./status { Status }
+import ./status { is_open, Status }
 
 pub fn add_routes(edit router: http.Router<Text>) {
   // Either may go through every machine. With a time limit of its own, a read isn't stopped for
@@ -22,9 +23,17 @@ pub fn add_routes(edit router: http.Router<Text>) {
 
 data Followed { affected: Flat<Affected>, status: Status }
 
-// Judges machines that are asked about in order. It does so a batch at a time, since each of a
-// bulletin's targets costs about as much for a batch as for one machine.
-type Campaign { number: Int, batch_size: Int, batch: Map<Serial, Followed?> = Map() }
+const max_batch_size = 1_000
+
+// Judges machines that are asked about once each, in order. It does so a batch at a time, since
+// each of a bulletin's targets costs about as much for a batch as for one machine. Batches grow,
+// for a page that has to go past many machines.
+type Campaign {
+  number: Int,
+  batch_size: Int,
+  batch: Map<Serial, Followed> = Map(),
+  batch_end: Serial? = none,
+}
 
 fn Campaign.new(state: State, number: Int, batch_size: Int) -> Campaign {
   if not state.bulletins.has(number) { fail error.not_found() }
@@ -33,21 +42,42 @@ fn Campaign.new(state: State, number: Int, batch_size: Int) -> Campaign {
 
 // Returns none if the bulletin isn't in force for the machine.
 fn Campaign.follow(edit self, state: State, serial: Serial) -> Followed? {
-  if not @batch.has(serial) {
-    @batch = judge(state, @number, serial, @batch_size)
-    @batch_size = min(@batch_size + @batch_size / 4, 1_000)
+  is_judged = @batch_end is some(end) and serial <= end
+  if not is_judged {
+    machines = state.fitted_from(serial, @batch_size)
+    @batch = judge(state, @number, Fleet(machines))
+    @batch_end = machines.last()?.serial
+    @batch_size = min(@batch_size + @batch_size.ceil_div(4), max_batch_size)
   }
 
-  @batch.swap_remove(serial) else panic("a batch has the machine that it starts at")
+  @batch.swap_remove(serial)
 }
 
-fn judge(state: State, number: Int, first: Serial, count: Int) -> Map<Serial, Followed?> {
-  rows = state.machines.all().from(first).limit(count).to_list()
-  machines = rows.map(((serial, machine)) => state.fitted(serial, machine))
-  fleet = Fleet(machines)
-  var batch = Map<Serial, Followed?>()
-  for machine in machines { batch[machine.serial] = none }
-  for standing in status.standings(state, number, fleet) {
+fn judge(state: State, number: Int, fleet: Fleet) -> Map<Serial, Followed> {
+  claim every machine in fleet.machines {
+    result.has(machine.serial) == is_in_force(state, number, machine)
+  }
+
+  // A machine is open here just when its owner's list gives the bulletin for it.
+  claim every machine in fleet.machines {
+    if result.get(machine.serial) is some(followed) {
+      followed.affected.value.serial == machine.serial
+        and (followed.status is :open) == is_open(state, number, machine)
+    }
+  }
+
+  standings = status.standings(state, number, fleet)
+  var batch = Map<Serial, Followed>()
+  for done, standing in standings {
+    invariant every i in 0..done { batch.has(standings[i].machine.serial) }
+    invariant every serial: Serial {
+      if batch.get(serial) is some(followed) {
+        followed.affected.value.serial == serial and any i in 0..done {
+          standings[i].machine.serial == serial and standings[i].status == followed.status
+        }
+      }
+    }
+
     batch[standing.machine.serial] = Followed {
       affected: Flat(affected_by(standing)),
       status: standing.status,
@@ -71,8 +101,8 @@ fn list(
   wanted: Paging,
 ) -> MachinesResponse {
   database.read(request, state => {
-    // A page looks at one machine past its end, and a batch of under four wouldn't grow.
-    var campaign = Campaign(state, number, batch_size: max(wanted.limit + 1, 4))
+    // A page looks at one machine past its end.
+    var campaign = Campaign(state, number, batch_size: wanted.limit + 1)
     page = state.machines.all().page(wanted.from, wanted.limit, (serial, _) => {
       followed = try campaign.follow(state, serial)
       if filter.status is none or filter.status == some(followed.status) { followed } else { none }
@@ -86,7 +116,7 @@ data Progress is Json { open: Int = 0, done: Int = 0 }
 
 fn show_progress(_: Staff<Text>, request: Request, number: Int) -> Progress {
   database.read(request, state => {
-    var campaign = Campaign(state, number, batch_size: 1_000), progress = Progress {}
+    var campaign = Campaign(state, number, batch_size: max_batch_size), progress = Progress {}
     for row in state.machines.all() {
       match (campaign.follow(state, row.key()) else continue).status {
         :open => progress.open += 1

@@ -71,9 +71,23 @@ pub fn in_force(state: State, number: Int, fleet: Fleet) -> List<InForce> {
   affected
 }
 
-// Those of a bulletin's targets that hit one of the fleet's machines. The others aren't copied,
+// Those of the bulletins' targets that hit one of the fleet's machines. The others aren't copied,
 // since a campaign may go past 100,000 of them for each page.
-pub fn targets_in(state: State, number: Int, fleet: Fleet) -> List<Target> {
+pub fn targets_in(state: State, numbers: [Int], fleet: Fleet) -> List<Target> {
+  claim every target in result {
+    any number in numbers { targets_of(state, number).has(target) }
+  }
+
+  claim every number in numbers {
+    every target in targets_of(state, number) {
+      if any machine in fleet.machines { is_hit(machine, target) } { result.has(target) }
+    }
+  }
+
+  numbers.flat_map(number => own_targets_in(state, number, fleet))
+}
+
+fn own_targets_in(state: State, number: Int, fleet: Fleet) -> List<Target> {
   claim every target in result { targets_of(state, number).has(target) }
   claim every target in targets_of(state, number) {
     if any machine in fleet.machines { is_hit(machine, target) } { result.has(target) }
@@ -97,9 +111,9 @@ fn are_replaced(state: State, number: Int, fleet: Fleet) -> List<Bool> {
   }
 
   replacements = state.bulletins.all_with_key(it => it.replaces, number).keys()
-  fleet.hit_by_any(
-    replacements.filter(newer => newer > number).flat_map(newer => targets_in(state, newer, fleet))
-  )
+  newer_ones = replacements.filter(newer => newer > number)
+  prove every newer: Int { newer_ones.has(newer) == replaces(state, newer, number) }
+  fleet.hit_by_any(targets_in(state, newer_ones, fleet))
 }
 
 // The bulletin is in force for the machine, or one that descends from it by replacements is.

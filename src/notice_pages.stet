@@ -170,7 +170,7 @@ pub spec fn is_reading(pages: [Page], states: [State], machines: [FittedMachine]
 // Whatever is published or withdrawn meanwhile, a reading gives the list as it stood at its first
 // page.
 pub proof fn a_reading_is_of_one_moment(pages: [Page], states: [State], machines: [FittedMachine]) {
-  require is_reading(pages, states, machines)
+  require is_reading(pages, states, machines), has_all_replaced(states[0])
   claim are_read_in_turn(pages, states[0], machines)
 
   prove every i in 1..pages.size {
@@ -197,13 +197,15 @@ proof fn page_is_as_it_was(
   from: Cursor?,
 ) {
   require comes_after(later, first), has_no_news(later, machines, first.edition)
-  require is_page(page, later, machines, from)
+  require has_all_replaced(first), is_page(page, later, machines, from)
   claim is_page(page, first, machines, from)
 
   prove every number: Int {
     every machine in machines {
-      is_in_force(later, number, machine) == is_in_force(first, number, machine)
+      is_open(later, number, machine) == is_open(first, number, machine)
     }
+  } by {
+    readings.stays_open(first, later, machines, machine, number)
   }
 
   prove every shown in page.bulletins { is_right(shown, first, machines) } by {

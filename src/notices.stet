@@ -14,6 +14,7 @@ import ./readings { comes_after, Cursor, has_no_news, may_go_on, start_at }
 import ./reasons { explains, Reason }
 import ./state { Bulletin, database, State }
 import ./status { is_open, Standing }
+import ./suspects { has_all_replaced }
 
 pub fn add_routes(edit router: http.Router<Text>) {
   // A notice isn't split between pages. For the largest fleet, with the longest labels and every
@@ -25,7 +26,16 @@ pub fn add_routes(edit router: http.Router<Text>) {
 
 pub data Affected { serial: Serial, model: Code, reason: Text, matched: Reason }
 
+pub spec fn names(affected: Affected, standing: Standing) -> Bool {
+  affected.serial == standing.machine.serial
+    and affected.model == standing.machine.model
+    and affected.matched == standing.reason
+    and affected.reason == affected.matched.in_words()
+}
+
 pub fn affected_by(standing: Standing) -> Affected {
+  claim names(result, standing)
+
   Standing { machine, reason, .. } = standing
   Affected {
     serial: machine.serial,
@@ -74,9 +84,23 @@ fn notice(state: State, number: Int, fleet: Fleet) -> Notice? {
     shown.number == number and is_right(shown, state, fleet.machines)
   }
 
-  machines = status.standings(state, number, fleet).filter_map(standing => {
-    if standing.status is :open { affected_by(standing) } else { none }
-  })
+  standings = status.standings(state, number, fleet)
+  var machines = List<Affected>()
+  for done, standing in standings {
+    invariant machines.all_distinct(affected => affected.serial)
+    invariant every affected in machines {
+      any i in 0..done {
+        standings[i].status is :open and names(affected, standings[i])
+      }
+    }
+
+    invariant every i in 0..done {
+      standings[i].status is :done
+        or any affected in machines { affected.serial == standings[i].machine.serial }
+    }
+
+    if standing.status is :open { machines.push(affected_by(standing)) }
+  }
 
   if machines.is_empty() { return none }
   Bulletin { title, fault, remedy, published_at, .. } = try state.bulletins.get(number)

@@ -5,9 +5,12 @@ import bytes { Bytes }
 import codec
 import error
 import sha256 { Sha256 }
+import ./coverage { is_in_force, replaces }
 import ./fleet { Fleet }
-import ./hardware { FittedMachine }
+import ./hardware { FittedMachine, Part }
 import ./state { State }
+import ./status { is_done, is_open }
+import ./suspects { descends, has_all_replaced, is_suspect_for }
 import ./targets { is_hit }
 
 // What a reading's first page was worked out from. `machines` is a hash of just the list's own, so
@@ -119,7 +122,7 @@ pub spec fn comes_after(later: State, first: State) -> Bool {
       or (later.bulletins.row(number) is some(now)
         and first.edition < now.edition <= later.edition
         and (if first.bulletins.row(number) is some(was) {
-          was.targets == now.targets
+          was.targets == now.targets and was.replaces == now.replaces
         } else {
           true
         }))
@@ -130,4 +133,52 @@ pub spec fn comes_after(later: State, first: State) -> Bool {
 pub proof fn changes_add_up(first: State, before: State, after: State) {
   require comes_after(before, first), comes_after(after, before)
   claim comes_after(after, first)
+}
+
+// News that's aimed at none of the machines opens and closes nothing for them.
+pub proof fn stays_open(
+  first: State,
+  later: State,
+  machines: [FittedMachine],
+  machine: FittedMachine,
+  number: Int,
+) {
+  require has_all_replaced(first), comes_after(later, first)
+  require has_no_news(later, machines, first.edition), machines.has(machine)
+  claim is_open(later, number, machine) == is_open(first, number, machine)
+
+  prove is_in_force(later, number, machine) == is_in_force(first, number, machine)
+
+  if is_in_force(first, number, machine) {
+    prove every older: Int {
+      descends(later, number, older) == descends(first, number, older)
+    } by {
+      lineage_is_fixed(first, later, number, older)
+    }
+
+    prove every part: Part {
+      is_suspect_for(later, number, machine, part) == is_suspect_for(first, number, machine, part)
+    }
+  }
+}
+
+proof fn lineage_is_fixed(first: State, later: State, number: Int, older: Int) {
+  require has_all_replaced(first), comes_after(later, first)
+  require first.bulletins.row(number) is not none
+  decreases number - older
+  claim descends(later, number, older) == descends(first, number, older)
+  claim if descends(first, number, older) { first.bulletins.row(older) is not none }
+
+  prove every between: Int {
+    if older < between <= number {
+      descends(later, number, between) == descends(first, number, between)
+        and if descends(first, number, between) {
+          first.bulletins.row(between) is not none
+        } else {
+          true
+        }
+    }
+  } by {
+    lineage_is_fixed(first, later, number, between)
+  }
 }

@@ -23,12 +23,20 @@ pub fn reason_for(machine: FittedMachine, hits: [read Target]) -> Reason? {
   Reason {
     model: hits.first_where(target => target.model is not none)?.model,
     serials: hits.first_where(target => target.serials is not none)?.serials,
-    parts: machine.parts.filter(part => names_batch_of(part, hits)),
+    parts: suspects_in(machine, hits),
   }
 }
 
-pub fn names_batch_of(part: Part, targets: [read Target]) -> Bool {
-  targets.any(target => target.part is some(batch) and batch.has(part))
+pub fn suspects_in(machine: FittedMachine, hits: [read Target]) -> List<Part> {
+  claim every targets: List<Target> {
+    if hits == hitting(machine, targets) {
+      every part: Part {
+        result.has(part) == (machine.parts.has(part) and is_suspect(part, machine, targets))
+      }
+    }
+  }
+
+  machine.parts.filter(part => hits.any(target => target.part is some(batch) and batch.has(part)))
 }
 
 // The reason isn't empty, is true of the machine, comes from targets that hit it, and leaves out

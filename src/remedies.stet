@@ -9,8 +9,8 @@ import ./hardware { FittedMachine }
 import ./labels { Code, Serial }
 import ./paging { Paging }
 import ./state { database, RemedyRecord, State }
-import ./status
-import ./suspects
+import ./status { is_open }
+import ./suspects { is_suspect_for }
 
 pub fn add_routes(edit router: http.Router<Text>) {
   router.write("POST /machines/:serial/remedies", record)
@@ -57,6 +57,15 @@ fn record(caller: Staff<Text>, request: Request, serial: Serial, new: NewRemedy)
 
 // Returns the ids of the machine's suspect parts. Fails with 409 if there's nothing to remedy.
 fn parts_to_remedy(state: State, bulletin: Int, machine: FittedMachine) -> List<Code> {
+  claim succeeds == is_open(state, bulletin, machine)
+  claim if succeeds {
+    every id: Code {
+      result.has(id) == any part in machine.parts {
+        part.id == id and is_suspect_for(state, bulletin, machine, part)
+      }
+    }
+  }
+
   machines = [machine]
   fleet = Fleet(machines)
   standings = status.standings(state, bulletin, fleet)

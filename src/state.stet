@@ -7,6 +7,7 @@ import ./fleet { are_in_order }
 import ./hardware { FittedMachine, NewPart, Part, Remedy }
 import ./labels { Code, Serial }
 import ./readings { comes_after }
+import ./suspects { has_all_replaced }
 import ./targets { Target }
 
 // `owner` is a member's id.
@@ -139,22 +140,24 @@ spec fn is_fitted_as(
         any part in fitted.parts { part.id == id }
       }
     })
-    and has_its_remedies(state, fitted)
+    and are_its_remedies(state, serial, fitted.remedies)
 }
 
-// `fitted` has all the machine's remedies that haven't been undone, and no others.
-pub spec fn has_its_remedies(state: State, fitted: FittedMachine) -> Bool {
-  (every remedy in fitted.remedies {
-    any number: Int { stands_for(remedy, state, fitted.serial, number) }
+// These are all the machine's remedies that haven't been undone, and no others.
+pub spec fn are_its_remedies(state: State, serial: Serial, remedies: [Remedy]) -> Bool {
+  (every remedy in remedies {
+    any number: Int { stands_for(remedy, state, serial, number) }
   })
     and (every number: Int {
-      if state.remedies.row((fitted.serial, number)) is some(record) and record.undone_at is none {
-        any remedy in fitted.remedies { stands_for(remedy, state, fitted.serial, number) }
+      if state.remedies.row((serial, number)) is some(record) and record.undone_at is none {
+        any remedy in remedies { stands_for(remedy, state, serial, number) }
       }
     })
 }
 
-spec fn stands_for(remedy: Remedy, state: State, serial: Serial, number: Int) -> Bool {
+pub spec fn stands_for(remedy: Remedy, state: State, serial: Serial, number: Int) -> Bool {
+  opaque
+
   state.remedies.row((serial, number)) is some(record)
     and record.undone_at is none
     and remedy.bulletin == record.bulletin
@@ -173,17 +176,57 @@ pub fn State.fitted(self, serial: Serial, machine: Machine) -> FittedMachine {
 
   records = @parts.all_with_key(it => it.machine, serial).to_list()
   parts = records.map(((id, record)) => Part { id, kind: record.kind, batch: record.batch })
-  recorded = @remedies.all().under(serial).to_list()
-  standing = recorded.filter(((_, record)) => record.undone_at is none)
-  remedies = standing.map((((_, number), record)) => Remedy {
-    bulletin: record.bulletin,
-    model: record.model,
-    parts: record.parts.filter(
-      id => records.any(((fitted, part)) => fitted == id and part.fitted_after < number)
-    ),
-  })
+  FittedMachine {
+    serial,
+    model: machine.model,
+    parts,
+    remedies: @standing_remedies(serial, records),
+    remedies_recorded: @remedies.count_under(serial),
+  }
+}
 
-  FittedMachine { serial, model: machine.model, parts, remedies, remedies_recorded: recorded.size }
+// `fitted` is the machine's rows of `parts`.
+fn State.standing_remedies(self, serial: Serial, fitted: [(Code, PartRecord)]) -> List<Remedy> {
+  proved require are_its_parts(self, serial, fitted)
+  claim are_its_remedies(self, serial, result)
+
+  recorded = @remedies.all().under(serial).to_list()
+  var standing = List<Remedy>()
+  for done, (key, record) in recorded {
+    invariant every remedy in standing {
+      any number: Int { stands_for(remedy, self, serial, number) }
+    }
+
+    invariant every i in 0..done {
+      recorded[i].1.undone_at is not none
+        or any remedy in standing { stands_for(remedy, self, serial, recorded[i].0.1) }
+    }
+
+    if record.undone_at is not none { continue }
+    number = key.1
+    parts = record.parts.filter(
+      id => fitted.any(((other, part)) => other == id and part.fitted_after < number)
+    )
+    remedy = Remedy { bulletin: record.bulletin, model: record.model, parts }
+    prove stands_for(remedy, self, serial, number) by {
+      unfold stands_for(remedy, self, serial, number)
+    }
+
+    standing.push(remedy)
+  }
+
+  standing
+}
+
+spec fn are_its_parts(state: State, serial: Serial, rows: [(Code, PartRecord)]) -> Bool {
+  (every (id, part) in rows {
+    state.parts.row(id) == some(part) and part.machine == some(serial)
+  })
+    and (every id: Code {
+      if state.parts.row(id)?.machine == some(serial) {
+        any row in rows { row.0 == id }
+      }
+    })
 }
 
 pub fn State.owned_by(self, owner: Str) -> List<FittedMachine> {
@@ -209,6 +252,24 @@ pub fn State.owned_by(self, owner: Str) -> List<FittedMachine> {
   }
 
   owned.map(((serial, machine)) => @fitted(serial, machine))
+}
+
+// Up to `count` machines, from `first` on.
+pub fn State.fitted_from(self, first: Serial, count: Int) -> List<FittedMachine> {
+  claim every fitted in result {
+    @machines.row(fitted.serial) is some(machine)
+      and is_fitted_as(self, fitted.serial, machine, fitted)
+  }
+
+  claim result.all_distinct(fitted => fitted.serial)
+  claim are_in_order(result)
+
+  rows = @machines.all().from(first).limit(count).to_list()
+  prove every i in 0..rows.size {
+    every j in 0..i { rows[j].0 < rows[i].0 }
+  }
+
+  rows.map(((serial, machine)) => @fitted(serial, machine))
 }
 
 // The number of the machine's latest remedy, or 0 if it has had none.
@@ -359,6 +420,7 @@ pub State is saved_state.Stored {
     proved require editions_marked
     if not tx.skips_proof {
       proved require comes_after(after, before)
+      proved require if has_all_replaced(before) { has_all_replaced(after) }
     }
 
     remedy_rights = tx.keeps_rule(
