@@ -104,8 +104,6 @@ pub proof fn an_unremedied_part_is_warned_of(
     every recorded: Int {
       if stands_for(remedy, state, machine.serial, recorded) { not remedy.parts.has(part.id) }
     }
-  } by {
-    unfold stands_for(remedy, state, machine.serial, recorded)
   }
 
   a_descendant_is_in_force(state, number, machine)
@@ -118,7 +116,6 @@ proof fn a_descendant_is_in_force(state: State, number: Int, machine: FittedMach
     newer >= number and descends(state, newer, number) and is_in_force(state, newer, machine)
   }
 
-  prove descends(state, number, number)
   prove every between: Int {
     if replaces(state, between, number) and covers(state, between, machine) {
       any newer: Int {
