@@ -3,9 +3,9 @@
 // folder, with the program's path in PROGRAM and its address in URL.
 import exec
 import json { Json }
-import settings
 import tasks
 import web
+import ./built { enter, hire, start }
 
 const machine_count = 10_000
 const parts_per_machine = 100
@@ -18,8 +18,6 @@ const disk = longest("DISK")
 const suspect = longest("B1")
 const last_serial = (machine_count - 1).zero_pad(32)
 
-data Login is Json { name: Text, password: Text = "a long password" }
-data Session is Json { token: Text }
 data Part is Json { id: Text, kind: Text = disk, batch: Text = suspect }
 data Machine is Json { serial: Text, model: Text = aria, owner: Text = "ann", parts: List<Part> }
 data Batch is Json { kind: Text = disk, batch: Text = suspect }
@@ -37,39 +35,6 @@ data Bulletin is Json {
 data Affected is Json { serial: Text }
 data Notice is Json { number: Int, machines: List<Affected> }
 data Page is Json { bulletins: List<Notice>, next: Text? }
-
-// Starts the server, and waits until it says that it's ready.
-fn start() -> exec.Child {
-  program = settings.program("PROGRAM") else panic("PROGRAM isn't set")
-  options = exec.Start {
-    output: :pipe,
-    settings: [
-      exec.EnvVar { name: "ADMIN_NAME", value: "boss" },
-      exec.EnvVar { name: "ADMIN_PASSWORD", value: "a long password" },
-    ],
-    overrides: exec.any_environment(),
-  }
-
-  :started(server) = exec.start(program, options) else panic("the server didn't start")
-  if Exec.stream(server, :output)?.next() is none { panic("the server didn't start") }
-  server
-}
-
-fn enter(path: Url, name: Str) -> web.Client {
-  url = settings.url("URL") else panic("URL isn't set")
-  var client = web.Client { site: web.site(url), timeout: 60s }
-  session = client.post_json<Session>(path, json.encode(Login { name }))
-  client.auth = web.bearer_from_secret(copy session.token, url)
-  client
-}
-
-fn hire(role: Str) -> web.Client {
-  client = enter("/join", role)
-  body = json.object().put("role", role).finish()
-  _ = enter("/login", "boss")
-    .request("/members/{role}/role", web.Request { method: "PUT", body: :json(body) })
-  client
-}
 
 fn register_fleet(registrar: web.Client) {
   parts = List.filled_by(parts_per_machine, i => Part { id: longest("P####-{i}") })
@@ -154,6 +119,16 @@ fn main() {
   _ = owner.request("/machines/{last_serial}/bulletins?limit=200", whole)
   _ = engineer.request("/bulletins?limit=200", whole)
 
-  if status_after_swap(owner, hire("shop")) != 409 { panic("a reading outlasted a swap") }
+  shop = hire("shop")
+  if status_after_swap(owner, shop) != 409 { panic("a reading outlasted a swap") }
+
+  // Each of these remedies has all of its machine's parts.
+  _ = tasks.map_index(rest, 16, n => built.record_remedy(shop, (1_000 + n).zero_pad(32), 2))
+  if list(owner) != [(other_bulletins + 3, 1_000), (1, rest)] {
+    panic("the owner's list is wrong after the remedies")
+  }
+
+  if built.progress(engineer, 2) != (0, rest) { panic("the campaign's progress is wrong") }
+  _ = engineer.request("/bulletins/2/machines?limit=200", whole)
   if exec.stop(server, :term, 30s) is not :exited(0) { panic("the server didn't stop cleanly") }
 }
