@@ -27,11 +27,6 @@ pub data FittedMachine {
   remedies_recorded: Int = 0,
 }
 
-pub FittedMachine is Json {
-  skip remedies
-  skip remedies_recorded
-}
-
 pub FittedMachine is Bytes {
   skip remedies
   skip remedies_recorded

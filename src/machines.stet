@@ -5,10 +5,10 @@ import server/http { Created, Reply, Request, Response, SignedIn, Staff }
 import server/saved_state { Tx }
 import server/verbs { Verbs }
 import ./access
-import ./hardware { FittedMachine, NewPart }
+import ./hardware { NewPart, Part }
 import ./labels { Code, Serial }
 import ./paging { Paging }
-import ./state { database, Machine }
+import ./state { database, Machine, State }
 
 pub fn add_routes(edit router: http.Router<Text>) {
   router.write("POST /machines", register)
@@ -16,6 +16,13 @@ pub fn add_routes(edit router: http.Router<Text>) {
   router.read("GET /machines/:serial", show)
   router.read("GET /machines/:serial/owner", show_owner)
   router.read("GET /my/machines", list_own)
+}
+
+data MachineResponse is Json { serial: Serial, model: Code, parts: List<Part> }
+
+fn describe(state: State, serial: Serial, machine: Machine) -> MachineResponse {
+  parts = state.parts_in(serial).map(((id, record)) => record.as_part(id))
+  MachineResponse { serial, model: machine.model, parts }
 }
 
 // Returns the id of the member who has this name, or none if no name is given.
@@ -35,7 +42,7 @@ fn register(caller: Staff<Text>, request: Request, new: NewMachine) -> Response 
     machine = Machine { model: new.model, owner: owner_named(tx, new.owner) }
     state.machines.insert(new.serial, machine)
     state.add_parts(new.parts, new.serial)
-    Created(state.fitted(new.serial, machine)).respond()
+    Created(describe(state, new.serial, machine)).respond()
   })
 }
 
@@ -49,12 +56,12 @@ fn change(caller: Staff<Text>, request: Request, serial: Serial, changes: Change
     if changes.model is some(model) { machine.model = model }
     if changes.owner is some(name) { machine.owner = owner_named(tx, name) }
     state.machines.put(serial, machine)
-    http.json_of(200, state.fitted(serial, machine))
+    http.json_of(200, describe(state, serial, machine))
   })
 }
 
-fn show(caller: SignedIn<Text>, request: Request, serial: Serial) -> FittedMachine {
-  database.read(request, state => state.fitted(serial, access.machine(state, caller, serial)))
+fn show(caller: SignedIn<Text>, request: Request, serial: Serial) -> MachineResponse {
+  database.read(request, state => describe(state, serial, access.machine(state, caller, serial)))
 }
 
 data OwnerResponse { owner: Text? }
@@ -67,13 +74,14 @@ fn show_owner(caller: Staff<Text>, serial: Serial) -> OwnerResponse {
   OwnerResponse { owner: database.members().get(id)?.name }
 }
 
-data MachinesResponse { machines: List<FittedMachine>, next: Text? }
+data MachinesResponse { machines: List<MachineResponse>, next: Text? }
 MachinesResponse is Json { writes_null = true }
 
 fn list_own(caller: SignedIn<Text>, request: Request, wanted: Paging) -> MachinesResponse {
   database.read(request, state => {
     owned = state.machines.all_with_key(it => it.owner, caller.id)
-    page = owned.page(wanted.from, wanted.limit, (serial, machine) => state.fitted(serial, machine))
+    page =
+      owned.page(wanted.from, wanted.limit, (serial, machine) => describe(state, serial, machine))
     MachinesResponse { machines: page.items, next: page.next }
   })
 }

@@ -24,6 +24,9 @@ pub MachineIndexes is store.Indexes<Serial, Machine> {
 // that has been taken out, is in none. `fitted_after` is the number of the last remedy that the
 // machine had before the part went in. No remedy up to that one counts for it.
 pub data PartRecord { kind: Code, batch: Code, machine: Serial?, fitted_after: Int = 0 }
+
+pub fn PartRecord.as_part(self, id: Code) -> Part { Part { id, kind: @kind, batch: @batch } }
+
 pub data PartIndexes { machine: store.Index<Serial> }
 
 pub PartIndexes is store.Indexes<Code, PartRecord> {
@@ -171,11 +174,17 @@ pub spec fn stands_for(remedy: Remedy, state: State, serial: Serial, number: Int
     }
 }
 
+pub fn State.parts_in(self, serial: Serial) -> List<(Code, PartRecord)> {
+  claim are_its_parts(self, serial, result)
+
+  @parts.all_with_key(it => it.machine, serial).to_list()
+}
+
 pub fn State.fitted(self, serial: Serial, machine: Machine) -> FittedMachine {
   claim is_fitted_as(self, serial, machine, result)
 
-  records = @parts.all_with_key(it => it.machine, serial).to_list()
-  parts = records.map(((id, record)) => Part { id, kind: record.kind, batch: record.batch })
+  records = @parts_in(serial)
+  parts = records.map(((id, record)) => record.as_part(id))
   FittedMachine {
     serial,
     model: machine.model,
