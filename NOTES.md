@@ -1,7 +1,9 @@
 # Notes
 
 ## Open questions
-None.
+- Should a reason name the suspect parts of the bulletins that its own replaces? Fitting one opens a
+  replacement that was done, but its reason may then say only "Its model is ARIA." Reasons were to stay
+  as they were, so for now it doesn't.
 
 ## What must always hold
 1. I'm shown every bulletin that's open for one of my machines as it's now fitted, and no other. Open
@@ -13,7 +15,8 @@ None.
    so a replacement never leaves me with no warning until its own remedy is done. If I read my list
    to its end without being told to start again, I've seen exactly the list as it stood at one moment.
 4. Serial numbers compare by their numeric part, and both ends of a range are in it.
-5. The reason that I'm given is true of my machine, and names each suspect part in it.
+5. The reason that I'm given is true of my machine, and names each part in it that the bulletin's
+   own targets suspect.
 6. No other customer sees my machines, or can tell that one was registered, sold or repaired, or had
    a remedy. Neither a `next` nor being told to start again tells them anything about my machines.
 7. Only engineers publish, only shops move parts or record and undo remedies, and what they've
@@ -64,7 +67,7 @@ None.
 - A machine's remedies stay with it when it's sold. Its new owner reads them all, with the ids of parts
   that have since left it, and its old owner reads none.
 - A campaign's pages aren't a reading. Each is as things stand when it's asked for. An empty `status`
-  gets 400.
+  gets 400. A page or a count may take up to five minutes.
 - A swap is refused with 409 unless its parts are recorded where it says. A part that's taken out
   becomes a spare. A swap takes effect when it's recorded, and a wrong one is put right by another.
 - Any shop may record a swap or a remedy on any machine, and undo any remedy. A member has one role,
