@@ -1,9 +1,9 @@
 # Notes
 
 ## Open questions
-- Should a reason name the suspect parts of the bulletins that its own replaces? Fitting one opens a
-  replacement that was done, but its reason may then say only "Its model is ARIA." Reasons were to stay
-  as they were, so for now it doesn't.
+- May an owner learn of the other machine in a swap, when it isn't theirs? Owners were to read swaps
+  with the fields that staff get, but those would show that machine, its repair and the part that came
+  out of it, against rule 6. So for now they get only their own machine's side of such a swap.
 
 ## What must always hold
 1. I'm shown every bulletin that's open for one of my machines as it's now fitted, and no other. Open
@@ -24,6 +24,9 @@
 8. A remedy clears a warning only for the machine and the parts that the shop had before it. Any
    suspect part that's fitted afterwards puts a warning on my list.
 9. A campaign has my machine open exactly when my list gives that bulletin for it.
+10. Each time that a swap has put a part into my machine or taken one out, my machine's history shows
+    it once, with the part's id and the time.
+11. Reading my history changes nothing, and only a shop can add to it.
 
 ## Other rules
 - Labels (serial numbers, models, kinds, batches and part ids) ignore case, and are shown in capitals.
@@ -70,6 +73,11 @@
   gets 400. A page or a count may take up to five minutes.
 - A swap is refused with 409 unless its parts are recorded where it says. A part that's taken out
   becomes a spare. A swap takes effect when it's recorded, and a wrong one is put right by another.
+- A machine's swaps stay with it when it's sold. Its new owner reads them from the start, and its old
+  owner reads none.
+- A customer reads a swap between two machines as it was recorded only while they own both. If the
+  other is someone else's or nobody's, a part that came from it reads as a spare that was installed,
+  and a part that went to it reads as one that was removed. Staff read every swap as it was recorded.
 - Any shop may record a swap or a remedy on any machine, and undo any remedy. A member has one role,
   and staff may own machines too.
 - In an owner's list, a bulletin's machines are all on one page, which at the limits below is over
