@@ -90,6 +90,20 @@ test "a replacement needs a remedy of its own, which answers for the older one's
   })
 }
 
+test "a replacement's reason names a part only if the replacement names its batch" with scenarios {
+  with_server(() => {
+    people = set_up()
+    people.publish(aria, replaces: [2])
+    people.record(3, "SN-9")
+    people.swap("SN-9", `{"installed":"D2"}`)
+    expect shown(people.ann, sn_9) == ["3: SN-9", "1: SN-9"]
+    expect people.first_reason() == "Its model is ARIA."
+
+    people.publish(`[{"part":{"kind":"DISK","batch":"B8"}}]`, replaces: [3])
+    expect people.first_reason() == "It has DISK D3, from batch B8."
+  })
+}
+
 test "a remedy counts for a machine's next owner, until it's undone" with scenarios {
   with_server(() => {
     people = set_up()
