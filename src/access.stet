@@ -2,7 +2,7 @@
 import error
 import server/http { SignedIn }
 import ./labels { Serial }
-import ./state { Machine, State }
+import ./state { Machine, State, Swap }
 
 // Each role has one job, and a higher rank doesn't include the lower ones. Ranks are saved with the
 // accounts, so they mustn't be renumbered.
@@ -42,8 +42,24 @@ pub fn machine(state: State, caller: SignedIn<Text>, serial: Serial) -> Machine 
   }
 
   found = error.found(state.machines.get(serial))
-  if caller.role < Role.shop.rank and found.owner != some(caller.id) { fail error.not_found() }
+  if not may_see(caller, found) { fail error.not_found() }
   found
+}
+
+pub fn is_staff(caller: SignedIn<Text>) -> Bool { caller.role >= Role.shop.rank }
+
+fn may_see(caller: SignedIn<Text>, machine: Machine) -> Bool {
+  is_staff(caller) or machine.owner == some(caller.id)
+}
+
+// Returns a swap of the machine `serial` as the caller may read it. If its other machine is hidden
+// from them, they get just this one's side, as if the part had been a spare or had become one.
+pub fn swap(state: State, caller: SignedIn<Text>, serial: Serial, take recorded: Swap) -> Swap {
+  donor = recorded.donor else return recorded
+  other = if serial == donor { recorded.machine } else { donor }
+  if state.machines.get(other) is some(found) and may_see(caller, found) { return recorded }
+  if serial != donor { return Swap { ..recorded, donor: none } }
+  Swap { ..recorded, machine: serial, removed: recorded.installed, installed: none, donor: none }
 }
 
 type Lookup = found(Machine) | refused(error.Error)

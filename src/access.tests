@@ -25,6 +25,7 @@ fn set_up(edit worlds: two_worlds.Worlds) -> People {
       "/machines/SN-{number}",
       "/machines/SN-{number}/bulletins",
       "/machines/SN-{number}/remedies",
+      "/machines/SN-{number}/swaps",
     ])
   }
 
@@ -94,6 +95,19 @@ test "a donor's owner can't tell whose machine their part went to" with scenario
       outsiders,
       () => shop.post("/machines/SN-1/swaps", swap),
       () => shop.post("/machines/SN-3/swaps", swap),
+    )
+  })
+}
+
+test "a donor's owner can't tell that their part went into a machine at all" with scenarios {
+  set_time_limit(120s)
+  two_worlds.run(with_server, worlds => {
+    People { ann, outsiders, shop, .. } = set_up(edit worlds)
+    _ = worlds.secretly_either(
+      ann,
+      outsiders,
+      () => shop.post("/machines/SN-1/swaps", `{"removed":"P1","installed":"P2","donor":"SN-2"}`),
+      () => shop.post("/machines/SN-2/swaps", `{"removed":"P2"}`),
     )
   })
 }

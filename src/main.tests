@@ -53,7 +53,6 @@ fn set_up_customer(name: Str) -> Customer {
       "/bulletins/*",
       "POST PATCH /machines/*",
       "/machines/:serial/owner",
-      "/machines/:serial/swaps",
     ],
     leavers: [(spare, spare.new_request("POST", "/logout", ""))],
   }

@@ -1,7 +1,7 @@
-// The routes by which repair shops record part swaps.
+// The routes by which repair shops record part swaps, and owners and staff read them.
 import error
 import json { Json }
-import server/http { Created, Reply, Request, Response, Staff }
+import server/http { Created, Reply, Request, Response, SignedIn, Staff }
 import server/verbs { Verbs }
 import ./access
 import ./labels { Code, Serial }
@@ -110,11 +110,15 @@ fn move_part(edit state: State, id: Code, source: Serial?, destination: Serial?)
 data SwapsResponse { swaps: List<SwapResponse>, next: Text? }
 SwapsResponse is Json { writes_null = true }
 
-fn list(_: Staff<Text>, request: Request, serial: Serial, wanted: Paging) -> SwapsResponse {
+fn list(caller: SignedIn<Text>, request: Request, serial: Serial, wanted: Paging) -> SwapsResponse {
   database.read(request, state => {
-    if not state.machines.has(serial) { fail error.not_found() }
+    _ = access.machine(state, caller, serial)
     newest_first = state.swaps.all_with_key(it => it.machine, serial).reversed()
-    page = newest_first.page(wanted.from, wanted.limit, (_, swap) => describe(swap))
+    page = newest_first.page(
+      wanted.from,
+      wanted.limit,
+      (_, swap) => describe(access.swap(state, caller, serial, swap)),
+    )
     SwapsResponse { swaps: page.items, next: page.next }
   })
 }

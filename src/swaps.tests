@@ -1,6 +1,7 @@
 import tasks
-import server/scenarios { TestClient }
-import ./scenes { hire, with_server }
+import server/scenarios { anonymous, kill, start, TestClient }
+import ./scenes { hire, logged_in, with_server }
+import ./workshop
 
 // Registers SN-1 with the part P1, SN-2 with P2, and the spare P3. Returns a shop.
 fn set_up() -> TestClient {
@@ -83,5 +84,108 @@ test "whatever fails, a swap is saved whole or not at all, and a retry saves it 
 
     expect keyed.post("/machines/SN-2/swaps", swap).status() == 201
     expect sam.get("/machines/SN-2/swaps").int_at("swaps.size") == 1
+  })
+}
+
+// A whole history, as its JSON. It has to fit on one page.
+fn history_of(reader: TestClient, serial: Str) -> Text {
+  reply = reader.get("/machines/{serial}/swaps")
+  expect reply.status() == 200 and reply.json_at("next") == "null"
+  reply.json_at("swaps")
+}
+
+// A swap with these fields, and with the shop and the time of the one that was recorded.
+fn entry(recorded: scenarios.Reply, fields: Str) -> Text {
+  `{@,"recorded_by":#,"at":%}`
+    .replace("@", fields)
+    .replace("#", recorded.json_at("recorded_by"))
+    .replace("%", recorded.json_at("at"))
+}
+
+test "an owner reads her machine's swap as the shop recorded it" with scenarios {
+  with_server(() => {
+    people = workshop.set_up()
+    recorded = people.swap("SN-9", `{"removed":"D1","installed":"D2"}`)
+    whole = entry(recorded, `"machine":"SN-9","removed":"D1","installed":"D2","donor":null`)
+    expect history_of(people.ann, "SN-9") == "[{whole}]"
+    expect history_of(people.ann, "SN-10") == "[]"
+  })
+}
+
+test "a swap between an owner's two machines is whole in both histories" with scenarios {
+  with_server(() => {
+    people = workshop.set_up()
+    recorded = people.swap("SN-10", `{"installed":"D1","donor":"SN-9"}`)
+    whole = entry(recorded, `"machine":"SN-10","removed":null,"installed":"D1","donor":"SN-9"`)
+    for serial in ["SN-9", "SN-10"] { expect history_of(people.ann, serial) == "[{whole}]" }
+  })
+}
+
+test "an owner reads a history in pages, newest first, after a restart" with scenarios {
+  with_server(() => {
+    people = workshop.set_up()
+    swaps = [`{"removed":"D1"}`, `{"installed":"D2"}`, `{"installed":"D1"}`]
+    recorded = swaps.map(swap => people.swap("SN-9", swap).body)
+    kill()
+    start([])
+
+    first = people.ann.get("/machines/SN-9/swaps?limit=2")
+    expect first.json_at("swaps") == "[{recorded[2]},{recorded[1]}]"
+    last = people.ann.get("/machines/SN-9/swaps?limit=2&from={first.text_at("next")}")
+    expect last.json_at("swaps") == "[{recorded[0]}]" and last.json_at("next") == "null"
+  })
+}
+
+test "only the owner and staff read a history, and an owner can't add to it" with scenarios {
+  with_server(() => {
+    people = workshop.set_up()
+    recorded = people.swap("SN-9", `{"removed":"D1"}`)
+    for serial in ["SN-9", "SN-12", "SN-99"] {
+      reply = people.bo.get("/machines/{serial}/swaps")
+      expect reply.status() == 404
+        and reply.body == people.bo.get("/machines/{serial}/remedies").body
+    }
+
+    expect anonymous().get("/machines/SN-9/swaps").status() == 401
+    expect people.ann.post("/machines/SN-9/swaps", `{"installed":"D1"}`).status() == 403
+    expect history_of(people.engineer, "SN-9") == "[{recorded.body}]"
+    expect history_of(people.engineer, "SN-12") == "[]"
+    expect people.engineer.get("/machines/SN-99/swaps").status() == 404
+  })
+}
+
+test "a history stays with a machine that's sold" with scenarios {
+  with_server(() => {
+    people = workshop.set_up()
+    recorded = people.swap("SN-9", `{"removed":"D1"}`)
+    people.change("SN-9", `{"owner":"bo"}`)
+    expect history_of(people.bo, "SN-9") == "[{recorded.body}]"
+    expect people.ann.get("/machines/SN-9/swaps").status() == 404
+  })
+}
+
+test "a customer reads only their side of a swap, unless they own both machines" with scenarios {
+  with_server(() => {
+    people = workshop.set_up()
+    spare = people.swap("SN-11", `{"installed":"D2"}`).body
+    recorded = people.swap("SN-11", `{"removed":"D2","installed":"D1","donor":"SN-9"}`)
+    given = entry(recorded, `"machine":"SN-9","removed":"D1","installed":null,"donor":null`)
+    received = entry(recorded, `"machine":"SN-11","removed":"D2","installed":"D1","donor":null`)
+    expect history_of(people.ann, "SN-9") == "[{given}]"
+    expect history_of(people.bo, "SN-11") == "[{received},{spare}]"
+    for staff in [people.shop, people.engineer, people.registrar, logged_in("boss")] {
+      expect history_of(staff, "SN-9") == "[{recorded.body}]"
+      expect history_of(staff, "SN-11") == "[{recorded.body},{spare}]"
+    }
+
+    // If a machine with no owner were shown, Ann could tell when it's sold.
+    people.change("SN-11", `{"owner":null}`)
+    expect history_of(people.ann, "SN-9") == "[{given}]"
+
+    people.change("SN-11", `{"owner":"ann"}`)
+    expect history_of(people.ann, "SN-9") == "[{recorded.body}]"
+
+    people.change("SN-9", `{"owner":null}`)
+    expect history_of(people.ann, "SN-11") == "[{received},{spare}]"
   })
 }

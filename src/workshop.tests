@@ -1,4 +1,4 @@
-// The scene that the tests of remedies and campaigns start from.
+// The scene that the tests of remedies, campaigns and histories start from.
 import json
 import server/scenarios { Reply, TestClient }
 import ./scenes { draft, hire, sign_up }
@@ -52,8 +52,10 @@ pub fn People.withdraw(self, number: Int) {
   expect @engineer.post("/bulletins/{number}/withdraw", "").status() == 200
 }
 
-pub fn People.swap(self, serial: Str, swap: Str) {
-  expect @shop.post("/machines/{serial}/swaps", swap).status() == 201
+pub fn People.swap(self, serial: Str, swap: Str) -> ignorable Reply {
+  reply = @shop.post("/machines/{serial}/swaps", swap)
+  expect reply.status() == 201
+  reply
 }
 
 pub fn try_record(client: TestClient, bulletin: Int, serial: Str) -> Reply {
