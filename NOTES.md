@@ -78,6 +78,8 @@
 - A customer reads a swap between two machines as it was recorded only while they own both. If the
   other is someone else's or nobody's, a part that came from it reads as a spare that was installed,
   and a part that went to it reads as one that was removed. Staff read every swap as it was recorded.
+- A customer's `next` for a machine's swaps isn't the one that staff get, and neither works for the
+  other. A `from` that isn't the caller's `next` for that machine gets the first page.
 - Any shop may record a swap or a remedy on any machine, and undo any remedy. A member has one role,
   and staff may own machines too.
 - In an owner's list, a bulletin's machines are all on one page, which at the limits below is over

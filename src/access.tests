@@ -112,6 +112,22 @@ test "a donor's owner can't tell that their part went into a machine at all" wit
   })
 }
 
+// Ids count up by one within a millisecond, and for as long as the clock is behind the last of
+// them.
+test "the `next` of a history doesn't count other machines' swaps" with scenarios {
+  set_time_limit(120s)
+  two_worlds.run(with_server, worlds => {
+    People { ann, outsiders, shop, .. } = set_up(edit worlds)
+    scenarios.move_clock(-1m)
+    _ = worlds.secretly(ann, outsiders, () => shop.post("/machines/SN-1/swaps", `{"removed":"P1"}`))
+    for swap in [`{"removed":"P2"}`, `{"installed":"P2"}`] {
+      expect shop.post("/machines/SN-2/swaps", swap).status() == 201
+    }
+
+    worlds.also_get(["/machines/SN-2/swaps?limit=1"])
+  })
+}
+
 // Fits the spare P4 in the donor, and then moves it to Bo's machine.
 fn pass_through(shop: TestClient, donor: Str) -> scenarios.Reply {
   expect shop.post("/machines/{donor}/swaps", `{"installed":"P4"}`).status() == 201

@@ -113,12 +113,37 @@ SwapsResponse is Json { writes_null = true }
 fn list(caller: SignedIn<Text>, request: Request, serial: Serial, wanted: Paging) -> SwapsResponse {
   database.read(request, state => {
     _ = access.machine(state, caller, serial)
+    if not access.is_staff(caller) { return owners_page(state, caller, serial, wanted) }
+
     newest_first = state.swaps.all_with_key(it => it.machine, serial).reversed()
-    page = newest_first.page(
-      wanted.from,
-      wanted.limit,
-      (_, swap) => describe(access.swap(state, caller, serial, swap)),
-    )
+    page = newest_first.page(wanted.from, wanted.limit, (_, swap) => describe(swap))
     SwapsResponse { swaps: page.items, next: page.next }
   })
+}
+
+// The store's cursor shows a swap's id, which counts other machines' swaps in the same millisecond.
+// So this one is the serial number and how many of its swaps are unread. Those are the oldest, so a
+// new swap doesn't shift them. As with the store's, any other `from` gets the first page.
+fn owners_page(
+  state: State,
+  caller: SignedIn<Text>,
+  serial: Serial,
+  wanted: Paging,
+) -> SwapsResponse {
+  total = state.swaps.count_by(it => it.machine, serial)
+  asked = wanted.from.strip_prefix("{serial}.")?.to_int()
+  unread = if asked is some(count) and 0 < count < total { count } else { total }
+
+  var swaps = List<SwapResponse>(), to_skip = total - unread
+  for row in state.swaps.all_with_key(it => it.machine, serial).reversed() {
+    if to_skip > 0 {
+      to_skip -= 1
+    } else if swaps.size < wanted.limit {
+      swaps.push(describe(access.swap(state, caller, serial, row.value())))
+    } else {
+      return SwapsResponse { swaps, next: "{serial}.{unread - wanted.limit}" }
+    }
+  }
+
+  SwapsResponse { swaps, next: none }
 }

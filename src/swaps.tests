@@ -189,3 +189,70 @@ test "a customer reads only their side of a swap, unless they own both machines"
     expect history_of(people.ann, "SN-11") == "[{received},{spare}]"
   })
 }
+
+test "a swap between two pages shifts nothing, and a `from` that isn't a `next` starts again"
+    with scenarios {
+  with_server(() => {
+    people = workshop.set_up()
+    for swap in [`{"installed":"D2"}`, `{"removed":"D2"}`] { people.swap("SN-10", swap) }
+    oldest = people.swap("SN-9", `{"removed":"D1"}`)
+    people.swap("SN-9", `{"removed":"D3"}`)
+
+    for (reader, part) in [(people.ann, "D1"), (people.engineer, "D3")] {
+      size = reader.get("/machines/SN-9/swaps").int_at("swaps.size")
+      next = reader.get("/machines/SN-9/swaps?limit={size - 1}").text_at("next")
+      people.swap("SN-9", `{"installed":"@"}`.replace("@", part))
+      last = reader.get("/machines/sn-9/swaps?limit=1&from={next}")
+      expect last.json_at("swaps") == "[{oldest.body}]" and last.json_at("next") == "null"
+
+      first = reader.get("/machines/SN-9/swaps?limit=1").body
+      of_another = reader.get("/machines/SN-10/swaps?limit=1").text_at("next")
+      for from in [
+        "",
+        "x",
+        "1",
+        of_another,
+        "SN-9.",
+        "SN-9.0",
+        "SN-9.99",
+        "SN-9.{Int.min_value()}",
+      ] {
+        expect reader.get("/machines/SN-9/swaps?limit=1&from={from}").body == first
+      }
+
+      for limit in [0, 201] {
+        expect reader.get("/machines/SN-9/swaps?limit={limit}").status() == 400
+      }
+    }
+  })
+}
+
+test "an owner who reads while two shops swap parts gets each earlier swap once" with scenarios {
+  with_server(() => {
+    people = workshop.set_up()
+    shops = [people.shop, hire("sue", "shop")]
+    for part in ["D1", "D3"] { people.swap("SN-9", `{"removed":"@"}`.replace("@", part)) }
+    read_meanwhile = simulate(only: [], () => tasks.map_index(3, i => {
+      if i == 2 { return entries(people.ann, "SN-9") }
+      expect shops[i].post("/machines/SN-9/swaps", `{"installed":"D#"}`.replace("#", "{i + 1}"))
+          .status()
+        == 201
+      List<Text>()
+    }))[2]
+
+    whole = entries(people.engineer, "SN-9")
+    expect whole.size == 4 and entries(people.ann, "SN-9") == whole
+    expect read_meanwhile.size >= 2 and read_meanwhile == whole.last_items(read_meanwhile.size)
+  })
+}
+
+// Each swap of a history as its JSON, from pages of one.
+fn entries(reader: TestClient, serial: Str) -> List<Text> {
+  var found = List<Text>(), cursor = ""
+  loop {
+    page = reader.get("/machines/{serial}/swaps?limit=1&from={cursor}")
+    found.push(page.json_at("swaps.0"))
+    if page.json_at("next") == "null" { return found }
+    cursor = page.text_at("next")
+  }
+}
