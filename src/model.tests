@@ -1,6 +1,7 @@
 // Runs generated histories on the server and on a plain model of SPEC.md. After every step, it
-// compares all that's in each owner's list, each machine's and each campaign. Other histories
-// happen between the pages of the first two. The model calls none of the server's code.
+// compares all that's in each owner's list, each machine's and each campaign, and each machine's
+// swaps. Other histories happen between the pages of the first two. The model calls none of the
+// server's code.
 import json
 import server/scenarios { kill, start, TestClient }
 import ./scenes { hire, sign_up, with_server }
@@ -59,6 +60,7 @@ type Step =
   | withdraw(Back)
   | install(Piece, Computer)
   | remove(Piece)
+  | exchange(Piece, Piece)
   | sell(Computer, Owner)
   | correct_part(Piece, Piece)
   | correct_model(Computer, Computer)
@@ -82,6 +84,18 @@ data Remedied {
   is_undone: Bool = false,
 }
 
+data Swapped {
+  machine: Text,
+  removed: Text?,
+  installed: Text?,
+  donor: Text?,
+  recorded_by: Text,
+  at: Text,
+}
+
+// A swap as one computer had it, and as it was recorded. `other` is its other computer, if any.
+data Visit { computer: Computer, other: Computer?, own_side: Swapped, whole: Swapped }
+
 // `owners` and `models` are by Computer, `places` and `batches` by Piece, and `bulletins` by
 // number, counting from 1.
 data World {
@@ -91,6 +105,7 @@ data World {
   batches: List<Piece> = [:fan_a, :fan_b, :fan_c, :disk],
   bulletins: List<Published> = [],
   remedies: List<Remedied> = [],
+  visits: List<Visit> = [],
 }
 
 // The pieces in this computer that are from this batch.
@@ -213,9 +228,31 @@ fn World.compare(self, owner: Owner, client: TestClient) {
     path = "/machines/{computer.serial}/bulletins"
     if owned.has(computer) {
       expect listed(client, path) == @expected([computer])
+      expect swaps_read(client, computer) == @history(computer, owned)
     } else {
       expect client.get(path).status() == 404
+      expect client.get("/machines/{computer.serial}/swaps").status() == 404
     }
+  }
+}
+
+// A computer's swaps, for a reader who may see just the computers in `visible`.
+fn World.history(self, computer: Computer, visible: [Computer]) -> List<Swapped> {
+  @visits.filter(visit => visit.computer == computer).reversed().map(visit => {
+    if visit.other is some(other) and visible.has(other) { visit.whole } else { visit.own_side }
+  })
+}
+
+data SwapsPage is json.Json { swaps: List<Swapped>, next: Text? }
+
+fn swaps_read(client: TestClient, computer: Computer) -> List<Swapped> {
+  var swaps = List<Swapped>(), cursor = ""
+  loop {
+    reply = client.get("/machines/{computer.serial}/swaps?limit=2&from={cursor}")
+    page = json.decode<SwapsPage>(reply.body)
+    swaps.extend(page.swaps)
+    cursor = page.next else return swaps
+    expect page.swaps.size == 2
   }
 }
 
@@ -320,6 +357,35 @@ fn World.move(edit self, piece: Piece, place: Computer?) {
   @places[Int(piece)] = place
 }
 
+fn World.swap(edit self, staff: Staff, computer: Computer, removed: Piece?, installed: Piece?) {
+  donor: Computer? = if installed is some(piece) { @places[Int(piece)] } else { none }
+  var body = json.object()
+  if removed is some(piece) { body = body.put("removed", piece.name) }
+  if installed is some(piece) { body = body.put("installed", piece.name) }
+  if donor is some(source) { body = body.put("donor", source.serial) }
+  reply = staff.shop.post("/machines/{computer.serial}/swaps", body.finish())
+  expect reply.status() == if donor == some(computer) { 400 } else { 201 }
+  if donor == some(computer) { return }
+
+  if removed is some(piece) { @move(piece, none) }
+  if installed is some(piece) { @move(piece, computer) }
+  own_side = Swapped {
+    machine: computer.serial,
+    removed: removed.map(piece => piece.name.upper_ascii()),
+    installed: installed.map(piece => piece.name.upper_ascii()),
+    donor: none,
+    recorded_by: reply.text_at("recorded_by"),
+    at: reply.text_at("at"),
+  }
+
+  whole = Swapped { ..own_side, donor: donor.map(source => "{source.serial}") }
+  @visits.push(Visit { computer, other: donor, own_side, whole })
+  if donor is some(source) {
+    loss = Swapped { ..own_side, machine: source.serial, removed: whole.installed, installed: none }
+    @visits.push(Visit { computer: source, other: computer, own_side: loss, whole })
+  }
+}
+
 fn World.apply(edit self, staff: Staff, step: Step) {
   match step {
     :publish(aim) => @publish(staff, [aim], [])
@@ -329,17 +395,12 @@ fn World.apply(edit self, staff: Staff, step: Step) {
       expect staff.engineer.post("/bulletins/{number}/withdraw", "").status() == 200
       @bulletins[number - 1].is_withdrawn = true
     }
-    :install(piece, computer) => {
-      var swap = json.object().put("installed", piece.name)
-      if @places[Int(piece)] is some(donor) { swap = swap.put("donor", donor.serial) }
-      status = staff.shop.post("/machines/{computer.serial}/swaps", swap.finish()).status()
-      expect status == if @places[Int(piece)] == some(computer) { 400 } else { 201 }
-      @move(piece, computer)
-    }
+    :install(piece, computer) => @swap(staff, computer, none, piece)
     :remove(piece) => if @places[Int(piece)] is some(computer) {
-      swap = json.object().put("removed", piece.name).finish()
-      expect staff.shop.post("/machines/{computer.serial}/swaps", swap).status() == 201
-      @move(piece, none)
+      @swap(staff, computer, piece, none)
+    }
+    :exchange(removed, installed) => if @places[Int(removed)] is some(computer) {
+      @swap(staff, computer, removed, installed)
     }
     :sell(computer, owner) => {
       sale = json.object().put("owner", owner.name).finish()
@@ -400,6 +461,10 @@ fn play(steps: [Step]) {
       world.apply(staff, step)
       for owner in Owner.all { world.compare(owner, owners[Int(owner)]) }
       for number in 1..=world.bulletins.size { world.compare_campaign(number, staff.engineer) }
+    }
+
+    for computer in Computer.all {
+      expect swaps_read(staff.engineer, computer) == world.history(computer, Computer.all)
     }
   })
 }
