@@ -1,7 +1,7 @@
 // Who may do what. Handlers ask here, and don't test the caller themselves.
 import error
 import server/http { SignedIn }
-import ./labels { Serial }
+import ./labels { Code, Serial }
 import ./state { Machine, State, Swap }
 
 // Each role has one job, and a higher rank doesn't include the lower ones. Ranks are saved with the
@@ -55,11 +55,46 @@ fn may_see(caller: SignedIn<Text>, machine: Machine) -> Bool {
 // Returns a swap of the machine `serial` as the caller may read it. If its other machine is hidden
 // from them, they get just this one's side, as if the part had been a spare or had become one.
 pub fn swap(state: State, caller: SignedIn<Text>, serial: Serial, take recorded: Swap) -> Swap {
+  proved require recorded.machine == serial or recorded.donor == some(serial)
+
+  // Nothing that happened to this machine is hidden, and nothing is made up.
+  claim result.at == recorded.at and result.recorded_by == recorded.recorded_by
+  claim if recorded.donor != some(recorded.machine) {
+    put_into(result, serial) == put_into(recorded, serial)
+      and taken_from(result, serial) == taken_from(recorded, serial)
+  }
+
+  claim if names_only_own(state, caller.id, recorded) { result == recorded }
+
+  // An owner is told of no one else's machine. Without one, the swap names only the parts that went
+  // into theirs or came out of it.
+  claim if caller.role == 0 and owns(state, caller.id, serial) {
+    names_only_own(state, caller.id, result)
+      and (result == recorded or (result.machine == serial and result.donor is none))
+  }
+
   donor = recorded.donor else return recorded
   other = if serial == donor { recorded.machine } else { donor }
   if state.machines.get(other) is some(found) and may_see(caller, found) { return recorded }
   if serial != donor { return Swap { ..recorded, donor: none } }
   Swap { ..recorded, machine: serial, removed: recorded.installed, installed: none, donor: none }
+}
+
+spec fn put_into(swap: Swap, serial: Serial) -> Code? {
+  if swap.machine == serial { swap.installed } else { none }
+}
+
+spec fn taken_from(swap: Swap, serial: Serial) -> Code? {
+  if swap.machine == serial { return swap.removed }
+  if swap.donor == some(serial) { swap.installed } else { none }
+}
+
+pub spec fn owns(state: State, member: Text, serial: Serial) -> Bool {
+  state.machines.row(serial)?.owner == some(member)
+}
+
+spec fn names_only_own(state: State, member: Text, swap: Swap) -> Bool {
+  owns(state, member, swap.machine) and if swap.donor is some(donor) { owns(state, member, donor) }
 }
 
 type Lookup = found(Machine) | refused(error.Error)

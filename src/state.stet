@@ -49,6 +49,11 @@ pub data SwapIndexes { machine: store.Index<Serial>, part: store.Index<Code> }
 
 pub SwapIndexes is store.Indexes<Text, Swap> {
   fn add_keys(edit self, _id: Text, swap: Swap) {
+    claim every serial: Serial {
+      @machine.has(serial)
+        == ((old @machine).has(serial) or swap.machine == serial or swap.donor == some(serial))
+    }
+
     @machine.add(swap.machine)
     if swap.donor is some(serial) { @machine.add(serial) }
     if swap.removed is some(id) { @part.add(id) }

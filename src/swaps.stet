@@ -130,6 +130,16 @@ fn owners_page(
   serial: Serial,
   wanted: Paging,
 ) -> SwapsResponse {
+  proved require access.owns(state, caller.id, serial)
+
+  // No page names a machine that isn't the customer's.
+  claim if caller.role == 0 {
+    every swap in result.swaps {
+      access.owns(state, caller.id, swap.machine)
+        and if swap.donor is some(donor) { access.owns(state, caller.id, donor) }
+    }
+  }
+
   total = state.swaps.count_by(it => it.machine, serial)
   asked = wanted.from.strip_prefix("{serial}.")?.to_int()
   unread = if asked is some(count) and 0 < count < total { count } else { total }
