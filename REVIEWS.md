@@ -64,3 +64,68 @@ I saw each of these. All but the last three are as README.md or NOTES.md describ
 - **A campaign's counts can get 507 within the limits,** though real data is unlikely to get there. It
   took 10,000 machines with 100 suspect parts each, 300 revisions of a bulletin with 1,000 batches, and
   one remedy for the latest. With 100 revisions it takes 1.4 s.
+
+## 2027-01-07, a second review, at ff8ae00
+
+### What I tried
+
+All of it was on the built server, and was chosen for what the review above left out. I didn't repeat
+that one's bugs or gaps. The code hasn't changed since, so they still stand.
+
+- Data from three earlier releases (bbdfb40, 3ecffd5 and 63d21f8), upgraded directly and in turn, after
+  a shutdown and after a kill. Lists and histories were the same. Going back to a release without
+  remedies refuses to start.
+- A file size limit and SIGTERM during swaps that were then retried, and a data folder that was reached
+  through a link or replaced while in use. Histories had each acknowledged swap once, in order.
+- 1,000,000 machines of ten parts. A restart takes 10 s and a campaign's counts 6 s, and 40 counts at
+  once don't hold up an owner or a shop. An owner of 10,000 machines can leave.
+- Large fleets with years' worth of remedies, which is where the bugs are, and a server with 600 MB.
+- Reused idempotency keys, a name that's taken again after its member left, ADMIN_NAME set to a
+  customer's name, the largest bulletin, odd targets and numbers, and README.md's example as written.
+
+### Bugs, worst first
+
+I found no wrong answer, leak or lost data. Both bugs need machines with very many suspect parts and
+dozens of remedies each, so few users would meet them. But both are within NOTES.md's limits, and
+asking again or for less doesn't help.
+
+**1. Bulletins that are done can make an owner's list unreadable, so a new warning never reaches it.**
+
+- Input: Ann owns 10,000 ARIAs, SN-0 to SN-9999. Each has 100 parts of kind DISK and batch B7, with ids
+  such as DISK-000009-042. Eighty times, an engineer publishes a bulletin with the target
+  `{"part": {"kind": "DISK", "batch": "B7"}}`, and a shop records its remedy on every machine. Bulletin
+  81 then has the target `{"serials": {"from": "9", "to": "9"}}`. Ann asks for `/my/bulletins?limit=1`.
+- Right answer: 200, with bulletin 81 for SN-9, by NOTES.md's rule 1. It's a reply of under 300 bytes,
+  which `/machines/SN-9/bulletins` gives at once.
+- What it did: 504, "the request took too long", after 30 s, on a server with no other callers. Her
+  list, while it was still empty, took 4 s after 10 of those bulletins and 19 s after 50, and got 504
+  after 70. With ten parts in each machine, one of them suspect, 100 such bulletins take only 2.4 s.
+
+**2. Remedies on 1,000 machines can stop the counts of other campaigns, even those that miss them.**
+
+- Input: 1,000 such ARIAs, with no owner, and 54 such bulletins, each remedied on all of them. SN-5047
+  is a BRIO with no parts. An engineer publishes a bulletin for `{"model": "BRIO"}`, and asks for its
+  `/progress`.
+- Right answer: 200, with `{"open":1,"done":0}`. The bulletin has nothing to do with the ARIAs, and
+  NOTES.md has no limit on remedies.
+- What it did: 507 `over_memory`, "ask for less at a time", which a count has no way to do. The disks'
+  own bulletin gets that from the 47th on, or from the 22nd if the parts' ids have 64 characters. On
+  the data of bug 1, `/bulletins/81/machines` gets 507 too, even with `limit=1`, so staff can't list the
+  one machine that it's for. The review above saw a 507 from one bulletin's revisions and targets. This
+  one needs no replacement, and only one target in each bulletin.
+
+### For the owner to decide
+
+- **Replacing a suspect part leaves no remedy on record, and can bring back old advice.** Bulletin 1 is
+  for ARIAs, and 2 replaces it for batteries of B7. A shop fits a good battery and then records 2's
+  remedy, in the order that README.md asks for. It gets 409 `not_in_force`, 2's counts are 0 and 0, and
+  the owner is now shown 1. README.md warns engineers of the counts, but doesn't warn shops of the 409.
+- **A reading can outlive a restored backup.** Ann's first page gives bulletin 4, and the data is put
+  back to when there were three. Her `next` gets 409, as README.md says, but only until something else
+  is published. That one is also numbered 4, and her `next` then gives 3, 2 and 1, so she ends her
+  reading without the new 4. README.md doesn't say that a restore gives out bulletins' numbers again.
+- **A registrar can't add a part that was left out of a machine,** or register a machine with a part
+  that's already a spare. It takes a shop's swap, which the owner then reads as a repair.
+- **No route changes or resets a password, or lists who has a role.** Someone who forgets theirs has
+  to join under a new name, and a registrar can't look up which machines the old one had. An admin can
+  dismiss only the staff whose names they remember.
