@@ -1,4 +1,5 @@
-import server/scenarios { day, wait }
+import json
+import server/scenarios { anonymous, as_user, day, Reply, wait }
 import ./scenes { hire, logged_in, sign_up, with_server }
 
 test "only an admin gives out roles, and never their own" with scenarios {
@@ -27,4 +28,38 @@ test "an old session needs the password to delete the account" with scenarios {
     expect ann.delete("/me").status() == 403
     expect ann.call("DELETE", "/me", `{"password":"ann password"}`).status() == 204
   })
+}
+
+// `path` is /join or /login.
+fn enter(path: Str, name: Str) -> Reply {
+  anonymous()
+    .post(path, json.object().put("name", name).put("password", "a long password").finish())
+}
+
+// Expects that staff can find the member who has just joined under this name.
+fn expect_found(name: Str, joined: Reply) {
+  member = as_user("member").with_login(joined)
+  machine = json.object().put("serial", "SN-9").put("model", "ARIA").put("owner", name)
+  expect hire("the-registrar", "registrar").post("/machines", machine.finish()).status() == 201
+  expect member.get("/my/machines").text_at("machines.0.serial") == "SN-9"
+
+  role = "/members/{name.percent_encode()}/role"
+  expect logged_in("boss").put(role, `{"role":"shop"}`).status() == 204
+  expect member.get("/bulletins").status() == 200
+}
+
+test "nobody can join under a name that has an @" with scenarios {
+  with_server(() => {
+    for name in ["ann@example.com", "ed@home", "Smith @ Sons", "dee@", "@dee"] {
+      refusal = enter("/join", name)
+      expect refusal.status() == 400 and refusal.text_at("error") == "bad_name"
+      expect refusal.text_at("message").contains("@")
+      expect enter("/login", name).status() == 401
+    }
+  })
+}
+
+test "a name may have spaces, accents and other marks" with scenarios {
+  name = each("Ann Lee", "o'neil", "a?b", "Zoë")
+  with_server(() => expect_found(name, enter("/join", name)))
 }
