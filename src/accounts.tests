@@ -1,5 +1,5 @@
 import json
-import server/scenarios { anonymous, as_user, day, Reply, wait }
+import server/scenarios { anonymous, as_user, day, Reply, TestClient, wait }
 import ./scenes { hire, logged_in, sign_up, with_server }
 
 test "only an admin gives out roles, and never their own" with scenarios {
@@ -37,14 +37,14 @@ fn enter(path: Str, name: Str) -> Reply {
 }
 
 // Expects that staff can find the member who has just joined under this name.
-fn expect_found(name: Str, joined: Reply) {
+fn expect_found(boss: TestClient, registrar: TestClient, name: Str, joined: Reply, serial: Str) {
   member = as_user("member").with_login(joined)
-  machine = json.object().put("serial", "SN-9").put("model", "ARIA").put("owner", name)
-  expect hire("the-registrar", "registrar").post("/machines", machine.finish()).status() == 201
-  expect member.get("/my/machines").text_at("machines.0.serial") == "SN-9"
+  machine = json.object().put("serial", serial).put("model", "ARIA").put("owner", name)
+  expect registrar.post("/machines", machine.finish()).status() == 201
+  expect member.get("/my/machines").text_at("machines.0.serial") == serial
 
   role = "/members/{name.percent_encode()}/role"
-  expect logged_in("boss").put(role, `{"role":"shop"}`).status() == 204
+  expect boss.put(role, `{"role":"shop"}`).status() == 204
   expect member.get("/bulletins").status() == 200
 }
 
@@ -60,6 +60,31 @@ test "nobody can join under a name that has an @" with scenarios {
 }
 
 test "a name may have spaces, accents and other marks" with scenarios {
-  name = each("Ann Lee", "o'neil", "a?b", "Zoë")
-  with_server(() => expect_found(name, enter("/join", name)))
+  with_server(() => {
+    (boss, registrar) = (logged_in("boss"), hire("rita", "registrar"))
+    for at, name in ["Ann Lee", "o'neil", "a?b", "Zoë"] {
+      expect_found(boss, registrar, name, enter("/join", name), "SN-{at}")
+    }
+  })
+}
+
+// Letters, and what may mean something in an address, a path or JSON, or may be folded or trimmed.
+const name_pieces = "a|É|ß|İ|7|e\u{301}|🔥|@|＠|x.com|.| |\u{a0}|\u{200b}|/|\\|%|%2F|+|?|#|;|:|*|\""
+
+test "whoever can join under a name can be given a machine and a role by it" with scenarios {
+  pieces = name_pieces.split('|').list()
+  first = each(pieces)
+  with_server(() => {
+    (boss, registrar) = (logged_in("boss"), hire("rita", "registrar"))
+    names = ["{first}", "{first}z".repeat(32)]
+      + pieces.flat_map(next => ["{first}{next}", "z{first}{next}z"])
+    for at, name in names {
+      joined = enter("/join", name)
+      if joined.status() == 200 {
+        expect_found(boss, registrar, name, joined, "SN-{at}")
+      } else {
+        expect (joined.status(), joined.text_at("error")) is (400, "bad_name") | (409, "taken")
+      }
+    }
+  })
 }
