@@ -1,10 +1,5 @@
 # Notes
 
-## Open questions
-- May an owner learn of the other machine in a swap, when it isn't theirs? Owners were to read swaps
-  with the fields that staff get, but those would show that machine, its repair and the part that came
-  out of it, against rule 6. So for now they get only their own machine's side of such a swap.
-
 ## What must always hold
 1. I'm shown every bulletin that's open for one of my machines as it's now fitted, and no other. Open
    means in force and not done. Each is listed once, and names each machine once.
