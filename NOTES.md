@@ -22,6 +22,7 @@
 10. Each time that a swap has put a part into my machine or taken one out, my machine's history shows
     it once, with the part's id and the time.
 11. Reading my history changes nothing, and only a shop can add to it.
+12. If I can join under a name, the registrar can give me a machine by it, and the admin a role.
 
 ## Other rules
 - Labels (serial numbers, models, kinds, batches and part ids) ignore case, and are shown in capitals.

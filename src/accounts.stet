@@ -24,6 +24,14 @@ pub fn add_routes(edit router: http.Router<Text>) {
 
 // server/members limits the rate of these two itself.
 fn join(_: Anyone<NoLimit>, request: Request) -> Response {
+  // The library takes such a name for an email address, and won't look it up until it's confirmed.
+  if members.login_in(request, "name").name.has('@') {
+    fail error.bad_request(
+      "A name can't have an @, since we can't check whose email address it is.",
+      code: "bad_name",
+    )
+  }
+
   members.sign_up_by_name(request, database)
 }
 

@@ -1,6 +1,9 @@
 import json
+import server/rules
+import server/saved_state
 import server/scenarios { anonymous, as_user, day, Reply, TestClient, wait }
-import ./scenes { hire, logged_in, sign_up, with_server }
+import ./main
+import ./scenes { admin_settings, hire, logged_in, sign_up, with_server }
 
 test "only an admin gives out roles, and never their own" with scenarios {
   with_server(() => {
@@ -86,5 +89,33 @@ test "whoever can join under a name can be given a machine and a role by it" wit
         expect (joined.status(), joined.text_at("error")) is (400, "bad_name") | (409, "taken")
       }
     }
+  })
+}
+
+// These joined when a name could have an @.
+fn add_older_members() {
+  with saved_state.Store = database.open() {
+    password = members.hash_password("a long password", database)
+    database.change(rules.no_caller(), (_, tx) => {
+      for name in ["ed@home", "@dee"] { _ = members.add_account(edit tx, name, password, database) }
+    })
+
+    database.close()
+  }
+}
+
+fn main_with_older_members() -> u8 {
+  add_older_members() catch _ { return 1 }
+  main.main()
+}
+
+test "those who already have an @ in their name can still log in, own machines and leave"
+    with scenarios {
+  scenarios.run(main_with_older_members, settings: admin_settings, () => {
+    sale = `{"serial":"SN-9","model":"ARIA","owner":"@dee"}`
+    expect hire("rita", "registrar").post("/machines", sale).status() == 201
+    dee = as_user("dee").with_login(enter("/login", "@dee"))
+    expect dee.get("/my/machines").text_at("machines.0.serial") == "SN-9"
+    expect as_user("ed").with_login(enter("/login", "ed@home")).delete("/me").status() == 204
   })
 }
