@@ -1,4 +1,6 @@
+import tasks
 import server/scenarios { TestClient }
+import ./large
 import ./samples
 import ./scenes { draft, hire, shown, sign_up, with_server }
 
@@ -261,4 +263,27 @@ test "a long reading costs little behind many targets, even as others are publis
   }
 
   expect from is none
+}
+
+// Ann's first page, as each bulletin's number and machines. Her ten machines are a thousandth of
+// the largest fleet, so this fails if it takes a thousandth of 30 seconds, or of a gigabyte.
+fn cheap_page(state: State) -> List<Text> {
+  limits = tasks.Limits { cpu: :total(30ms), memory: 1 << 20 }
+  page = tasks.isolated(limits, () => page_of(state, Fleet(state.owned_by("ann")), none, 1))
+  expect page.next is none
+  page.bulletins.map(
+    shown => "{shown.number}: {shown.machines.map(one => "{one.serial}").join(" ")}"
+  )
+}
+
+const only_sn_9 = `[{"serials":{"from":"9","to":"9"}}]`
+
+test "bulletins that are done don't keep a new one from an owner" {
+  var state = large.register(10)
+  for _ in 0..80 {
+    large.remedy_all(edit state, large.publish(edit state, large.disks))
+  }
+
+  large.publish(edit state, only_sn_9)
+  expect cheap_page(state) == ["81: SN-9"]
 }

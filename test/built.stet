@@ -40,6 +40,13 @@ pub fn hire(role: Str) -> web.Client {
   client
 }
 
+pub fn publish(engineer: web.Client, targets: [Text], replaces: [Int] = []) {
+  bulletin = `{"title":"Noise","fault":"It rattles.","remedy":"Fix it.","targets":[@],"replaces":#}`
+    .replace("#", json.encode(replaces))
+    .replace("@", targets.join(","))
+  _ = engineer.post("/bulletins", :json(bulletin))
+}
+
 pub fn record_remedy(shop: web.Client, serial: Str, bulletin: Int) {
   remedy = json.object().put("bulletin", bulletin).finish()
   _ = shop.post("/machines/{serial}/remedies", :json(remedy))

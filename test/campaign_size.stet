@@ -4,7 +4,7 @@ import exec
 import json { Json }
 import tasks
 import web
-import ./built { hire, start }
+import ./built { hire, publish, start }
 
 const machine_count = 100_000
 const remedy_count = 10_000
@@ -18,13 +18,6 @@ fn register_all(registrar: web.Client) {
   _ = tasks.map_index(machine_count, 64, n => {
     _ = registrar.post("/machines", :json(template.replace("#", "{n}")))
   })
-}
-
-fn publish(engineer: web.Client, targets: [Text], replaces: [Int] = []) {
-  bulletin = `{"title":"Noise","fault":"It rattles.","remedy":"Fix it.","targets":[@],"replaces":#}`
-    .replace("#", json.encode(replaces))
-    .replace("@", targets.join(","))
-  _ = engineer.post("/bulletins", :json(bulletin))
 }
 
 // Bulletin 2 takes on bulletin 1's suspect parts, and 3 is for a mistyped model. The rest replace 2

@@ -1,0 +1,46 @@
+// Builds large registers with long histories, for the tests of what an answer costs.
+import ./labels { Code }
+import ./samples { bulletin, code, serial }
+import ./state { Bulletin, Machine, PartRecord, RemedyRecord, State }
+
+pub const disks = `[{"part":{"kind":"DISK","batch":"B7"}}]`
+
+fn disk_id(machine: Int, at: Int) -> Code { code("DISK-{machine.zero_pad(6)}-{at.zero_pad(3)}") }
+
+// Ann owns ARIAs from SN-0 on. Their disks take the batches in turn.
+pub fn register(count: Int, batches: [Text] = ["B7"], disks_each: Int = 100) -> State {
+  var state = State {}
+  for n in 0..count {
+    machine = serial("SN-{n}")
+    state.machines.insert(machine, Machine { model: code("ARIA"), owner: "ann" })
+    for at in 0..disks_each {
+      batch = code(batches[(n * disks_each + at) % batches.size])
+      state.parts.insert(disk_id(n, at), PartRecord { kind: code("DISK"), batch, machine })
+    }
+  }
+
+  state
+}
+
+// Returns the bulletin's number.
+pub fn publish(edit state: State, targets: Str, replaces: [Int] = []) -> ignorable Int {
+  (number, edition) = (state.bulletins.size() + 1, state.new_edition())
+  state.bulletins.insert(number, Bulletin { ..bulletin(targets, replaces), edition })
+  number
+}
+
+// Records the bulletin's remedy on every machine, for all of its parts.
+pub fn remedy_all(edit state: State, number: Int, undone_at: Moment? = none) {
+  for machine in state.machines.all().keys() {
+    remedy = RemedyRecord {
+      bulletin: number,
+      model: code("ARIA"),
+      parts: state.parts.all_with_key(it => it.machine, machine).keys(),
+      recorded_by: "sam",
+      at: Moment.epoch(),
+      undone_at,
+    }
+
+    state.remedies.insert((machine, state.last_remedy(machine) + 1), remedy)
+  }
+}
