@@ -44,3 +44,23 @@ pub fn remedy_all(edit state: State, number: Int, undone_at: Moment? = none) {
     state.remedies.insert((machine, state.last_remedy(machine) + 1), remedy)
   }
 }
+
+// The ways in which a machine's remedies can pile up.
+pub type Remedies = for_many_bulletins | for_one_bulletin | undone | for_parts_since_replaced
+
+// Gives each machine this many remedies, each for 100 suspect disks. That leaves no bulletin open.
+pub fn add_remedies(edit state: State, kind: Remedies, count: Int) {
+  for round in 0..count {
+    if round == 0 or kind is not :for_one_bulletin { publish(edit state, disks) }
+    number = state.bulletins.size()
+    if kind is :undone { remedy_all(edit state, number, undone_at: Moment.epoch()) }
+    remedy_all(edit state, number)
+  }
+
+  if kind is :for_parts_since_replaced {
+    for (id, part) in state.parts.all().to_list() {
+      state.parts.put(id, PartRecord { ..part, machine: none })
+      state.parts.insert(code("{id}-NEW"), PartRecord { ..part, batch: code("B8"), fitted_after: count })
+    }
+  }
+}

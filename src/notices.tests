@@ -287,3 +287,10 @@ test "bulletins that are done don't keep a new one from an owner" {
   large.publish(edit state, only_sn_9)
   expect cheap_page(state) == ["81: SN-9"]
 }
+
+test "however remedies pile up, a page doesn't hold them, and gets past them quickly" {
+  var state = large.register(10)
+  large.add_remedies(edit state, each(large.Remedies.all), each(1, 100))
+  number = large.publish(edit state, only_sn_9)
+  expect cheap_page(state) == ["{number}: SN-9"]
+}
