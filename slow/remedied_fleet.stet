@@ -1,9 +1,14 @@
-// Reads the list of the largest fleet, on the built server, once 80 bulletins have been remedied on
-// every one of its disks. That's 800,000 remedies of 100 parts each.
+// Reads the largest fleet's list and campaigns, on the built server, once 80 bulletins have been
+// remedied on every one of its disks. That's 800,000 remedies of 100 parts each.
+import json { Json }
+import web
 import ../test/built { enter, hire, start }
 import ../test/disks { Affected, Notice }
 
 const machine_count = 10_000
+
+data Followed { serial: Text, status: Text }
+data Campaign is Json { machines: List<Followed>, next: Text? }
 
 fn main() {
   server = start()
@@ -18,5 +23,17 @@ fn main() {
   }
 
   if taken >= 1m { panic("the owner's list took too long") }
+
+  path: Url = "/bulletins/81/machines?limit=1"
+  campaign = json.decode<Campaign>(engineer.request(path, web.Request {}).body)
+  if campaign.machines != [Followed { serial: "SN-9", status: "open" }]
+      or campaign.next is not none {
+    panic("the campaign's list is wrong")
+  }
+
+  if built.progress(engineer, 81) != (1, 0) or built.progress(engineer, 80) != (0, machine_count) {
+    panic("a campaign's progress is wrong")
+  }
+
   disks.stop(server)
 }

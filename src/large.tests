@@ -60,7 +60,11 @@ pub fn add_remedies(edit state: State, kind: Remedies, count: Int) {
   if kind is :for_parts_since_replaced {
     for (id, part) in state.parts.all().to_list() {
       state.parts.put(id, PartRecord { ..part, machine: none })
-      state.parts.insert(code("{id}-NEW"), PartRecord { ..part, batch: code("B8"), fitted_after: count })
+      state.parts.insert(code("{id}-NEW"), PartRecord {
+        ..part,
+        batch: code("B8"),
+        fitted_after: count,
+      })
     }
   }
 }
