@@ -1,5 +1,7 @@
 import json
+import tasks
 import server/scenarios { kill, start, TestClient }
+import ./large
 import ./scenes { logged_in, with_server }
 import ./workshop { aria, People, set_up }
 
@@ -108,4 +110,33 @@ test "a campaign's pages are filled past other machines, whatever their limit" w
         == expected.chunks(limit).map(page => copy page)
     }
   })
+}
+
+// A campaign's counts of open and done machines. Ten machines are a hundredth of a batch, so this
+// fails if it takes much of a hundredth of a request's memory.
+fn cheap_counts(state: State, number: Int) -> (Int, Int) {
+  statuses = tasks.isolated(tasks.Limits { cpu: :total(30ms), memory: 1 << 20 }, () => {
+    var campaign = Campaign(state, number, batch_size: max_batch_size)
+    state.machines.all().keys().filter_map(serial => campaign.follow(state, serial)?.status)
+  })
+
+  (statuses.count(status => status is :open), statuses.count(status => status is :done))
+}
+
+test "however remedies pile up, a campaign doesn't hold them" {
+  var state = large.register(10)
+  kind = each(large.Remedies.all)
+  large.add_remedies(edit state, kind, 100)
+  done = if kind is :for_parts_since_replaced { 0 } else { 10 }
+  expect cheap_counts(state, state.bulletins.size()) == (0, done)
+
+  fresh = large.publish(edit state, aria)
+  expect cheap_counts(state, fresh) == (10, 0)
+}
+
+test "however revisions pile up, a campaign doesn't hold all their targets" {
+  var state = large.register(10)
+  large.add_revisions(edit state, each(large.Revisions.all), 100)
+  expect cheap_counts(state, 1) == (0, 0)
+  expect cheap_counts(state, 101) == (0, 10)
 }

@@ -68,3 +68,19 @@ pub fn add_remedies(edit state: State, kind: Remedies, count: Int) {
     }
   }
 }
+
+pub type Revisions = each_of_the_last | all_of_the_first
+
+// Publishes a bulletin and this many revisions, and remedies the last on every machine. Each
+// revision has 100 targets of its own, which all hit every machine.
+pub fn add_revisions(edit state: State, kind: Revisions, count: Int) {
+  target = `{"serials":{"from":"0","to":"#"},"part":{"kind":"DISK","batch":"B7"}}`
+  first = publish(edit state, disks)
+  for round in 0..count {
+    targets = List.filled_by(100, n => target.replace("#", "{10_000 + 100 * round + n}"))
+    older = if kind is :all_of_the_first { first } else { state.bulletins.size() }
+    publish(edit state, "[{targets.join(",")}]", [older])
+  }
+
+  remedy_all(edit state, state.bulletins.size())
+}

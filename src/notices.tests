@@ -294,3 +294,10 @@ test "however remedies pile up, a page doesn't hold them, and gets past them qui
   number = large.publish(edit state, only_sn_9)
   expect cheap_page(state) == ["{number}: SN-9"]
 }
+
+test "however revisions pile up, a page doesn't hold all their targets" {
+  var state = large.register(10)
+  large.add_revisions(edit state, each(large.Revisions.all), 100)
+  for number in 2..101 { large.remedy_all(edit state, number) }
+  expect cheap_page(state).is_empty()
+}
