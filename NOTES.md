@@ -79,7 +79,7 @@
 - Any shop may record a swap or a remedy on any machine, and undo any remedy. A member has one role,
   and staff may own machines too.
 - In an owner's list, a bulletin's machines are all on one page, which at the limits below is over
-  400 MB, and takes about 2 GB of memory to make.
+  400 MB, and takes about 2 GB of memory to make. A page of `/my/bulletins` may take up to five minutes.
 - If several of a bulletin's ranges hit a machine, its reason gives the first.
 - Someone else's machine gets 404, whatever its `from`, and even if it was the caller's when the
   reading began. A member who leaves gives up their machines, which stay registered.

@@ -67,6 +67,8 @@ fn judge(state: State, number: Int, fleet: Fleet) -> Map<Serial, Followed> {
   }
 
   standings = status.standings(state, number, fleet)
+  targets = coverage.targets_in(state, number, fleet)
+  hits = fleet.hits(targets)
   var batch = Map<Serial, Followed>()
   for done, standing in standings {
     invariant every i in 0..done { batch.has(standings[i].machine.serial) }
@@ -79,7 +81,7 @@ fn judge(state: State, number: Int, fleet: Fleet) -> Map<Serial, Followed> {
     }
 
     batch[standing.machine.serial] = Followed {
-      affected: Flat(affected_by(standing)),
+      affected: Flat(affected_by(standing.machine, hits[standing.at])),
       status: standing.status,
     }
   }

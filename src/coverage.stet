@@ -1,7 +1,6 @@
 // Which machines a bulletin is in force for, once newer ones have replaced it for some.
 import ./fleet { Fleet }
 import ./hardware { FittedMachine }
-import ./reasons { explains, Reason, reason_for }
 import ./state { State }
 import ./targets { is_hit, Target }
 
@@ -31,7 +30,7 @@ pub spec fn is_in_force(state: State, number: Int, machine: FittedMachine) -> Bo
 }
 
 // `at` is the machine's position in the fleet.
-pub data InForce { at: Int, machine: read FittedMachine, reason: Reason }
+pub data InForce { at: Int, machine: read FittedMachine }
 
 // Returns those of the fleet's machines that the bulletin is in force for.
 pub fn in_force(state: State, number: Int, fleet: Fleet) -> List<InForce> {
@@ -45,7 +44,6 @@ pub fn in_force(state: State, number: Int, fleet: Fleet) -> List<InForce> {
     0 <= found.at < fleet.machines.size
       and fleet.machines[found.at] == found.machine
       and is_in_force(state, number, found.machine)
-      and explains(found.reason, found.machine, targets_of(state, number))
   }
 
   claim result.all_distinct(found => found.machine.serial)
@@ -54,7 +52,8 @@ pub fn in_force(state: State, number: Int, fleet: Fleet) -> List<InForce> {
   if bulletin.withdrawn_at is not none { return [] }
   if not fleet.is_hit_by(bulletin.targets) { return [] }
 
-  hits = fleet.hits(bulletin.targets)
+  var is_covered = List.filled(fleet.machines.size, false)
+  fleet.mark_hits(bulletin.targets, edit is_covered)
   is_replaced = are_replaced(state, number, fleet)
   var affected = List<InForce>()
   for at, machine in fleet.machines {
@@ -63,31 +62,15 @@ pub fn in_force(state: State, number: Int, fleet: Fleet) -> List<InForce> {
       0 <= found.at < at and fleet.machines[found.at] == found.machine
     }
 
-    if is_replaced[at] { continue }
-    reason = reason_for(machine, hits[at]) else continue
-    affected.push(InForce { at, machine, reason })
+    if is_covered[at] and not is_replaced[at] { affected.push(InForce { at, machine }) }
   }
 
   affected
 }
 
-// Those of the bulletins' targets that hit one of the fleet's machines. The others aren't copied,
+// Those of the bulletin's targets that hit one of the fleet's machines. The others aren't copied,
 // since a campaign may go past 100,000 of them for each page.
-pub fn targets_in(state: State, numbers: [Int], fleet: Fleet) -> List<Target> {
-  claim every target in result {
-    any number in numbers { targets_of(state, number).has(target) }
-  }
-
-  claim every number in numbers {
-    every target in targets_of(state, number) {
-      if any machine in fleet.machines { is_hit(machine, target) } { result.has(target) }
-    }
-  }
-
-  numbers.flat_map(number => own_targets_in(state, number, fleet))
-}
-
-fn own_targets_in(state: State, number: Int, fleet: Fleet) -> List<Target> {
+pub fn targets_in(state: State, number: Int, fleet: Fleet) -> List<Target> {
   claim every target in result { targets_of(state, number).has(target) }
   claim every target in targets_of(state, number) {
     if any machine in fleet.machines { is_hit(machine, target) } { result.has(target) }
@@ -113,7 +96,19 @@ fn are_replaced(state: State, number: Int, fleet: Fleet) -> List<Bool> {
   replacements = state.bulletins.all_with_key(it => it.replaces, number).keys()
   newer_ones = replacements.filter(newer => newer > number)
   prove every newer: Int { newer_ones.has(newer) == replaces(state, newer, number) }
-  fleet.hit_by_any(targets_in(state, newer_ones, fleet))
+
+  // There's no limit on replacements, so only one's targets are held at a time.
+  var marks = List.filled(fleet.machines.size, false)
+  for done, newer in newer_ones {
+    invariant marks.size == fleet.machines.size
+    invariant every at, machine in fleet.machines {
+      marks[at] == any earlier in newer_ones[..done] { covers(state, earlier, machine) }
+    }
+
+    fleet.mark_hits(targets_in(state, newer, fleet), edit marks)
+  }
+
+  marks
 }
 
 // The bulletin is in force for the machine, or one that descends from it by replacements is.

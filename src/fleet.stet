@@ -125,17 +125,17 @@ pub fn Fleet.is_hit_by(self, targets: [Target]) -> Bool {
   targets.any(target => not @hit_by(target).is_empty())
 }
 
-// For each machine, whether any of the targets hits it.
-pub fn Fleet.hit_by_any(self, targets: [Target]) -> List<Bool> {
-  claim result.size == @machines.size
+// Marks each machine that one of the targets hits.
+pub fn Fleet.mark_hits(self, targets: [Target], edit marks: List<Bool>) {
+  require marks.size == @machines.size
+  claim marks.size == @machines.size
   claim every at, machine in @machines {
-    result[at] == any target in targets { is_hit(machine, target) }
+    marks[at] == ((old marks)[at] or any target in targets { is_hit(machine, target) })
   }
 
-  var marks = List.filled(@machines.size, false)
   for done, target in targets {
     invariant every at, machine in @machines {
-      marks[at] == any earlier in targets[..done] { is_hit(machine, earlier) }
+      marks[at] == ((old marks)[at] or any earlier in targets[..done] { is_hit(machine, earlier) })
     }
 
     spec before = marks
@@ -146,8 +146,6 @@ pub fn Fleet.hit_by_any(self, targets: [Target]) -> List<Bool> {
       marks[at] = true
     }
   }
-
-  marks
 }
 
 // For each machine, the targets that hit it.

@@ -13,21 +13,13 @@ pub Part is Json
 pub type NewPart = Part
   where Text(it.id) != "." and Text(it.id) != "..", "can't have . or .. as its id"
 
-// A remedy that hasn't been undone. `model` is the one that the machine had then, and `parts` is
-// those of the remedy's that have been in the machine ever since.
-pub data Remedy { bulletin: Int, model: Code, parts: List<Code> }
-pub Remedy is Bytes
-
-// `remedies_recorded` also counts those that have been undone.
+// `fitted_after` has, for each of `parts`, the number of the last remedy that the machine had
+// before that part went in.
 pub data FittedMachine {
   serial: Serial,
   model: Code,
   parts: List<Part>,
-  remedies: List<Remedy> = [],
-  remedies_recorded: Int = 0,
+  fitted_after: List<Int> = [],
 }
 
-pub FittedMachine is Bytes {
-  skip remedies
-  skip remedies_recorded
-}
+pub FittedMachine is Bytes { skip fitted_after }

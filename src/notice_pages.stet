@@ -155,61 +155,91 @@ spec fn is_given(page: Page, state: State, machines: [FittedMachine], from: Curs
     and (if page.next is some(next) { next.start == start_at(state, machines, from) } else { true })
 }
 
-// Each page was given from its own state, and none was refused. They're all for the same machines,
-// which takes for granted that no other machines have the same hash.
-pub spec fn is_reading(pages: [Page], states: [State], machines: [FittedMachine]) -> Bool {
+spec fn are_as_they_were(
+  later: State,
+  now: [FittedMachine],
+  first: State,
+  were: [FittedMachine],
+) -> Bool {
+  now.size == were.size
+    and every at in 0..now.size { is_as_it_was(later, now[at], first, were[at]) }
+}
+
+// Each page was given from its own state and machines, and none was refused. The machines are as
+// they were at the first page, which takes for granted that no others have the same hash.
+pub spec fn is_reading(pages: [Page], states: [State], fleets: [List<FittedMachine>]) -> Bool {
   pages.size == states.size > 0
-    and is_given(pages[0], states[0], machines, none)
+    and fleets.size == pages.size
+    and is_given(pages[0], states[0], fleets[0], none)
     and every i in 1..pages.size {
       comes_after(states[i], states[0])
+        and are_as_they_were(states[i], fleets[i], states[0], fleets[0])
         and pages[i - 1].next is some(from)
-        and is_given(pages[i], states[i], machines, from)
+        and is_given(pages[i], states[i], fleets[i], from)
     }
 }
 
 // Whatever is published or withdrawn meanwhile, a reading gives the list as it stood at its first
 // page.
-pub proof fn a_reading_is_of_one_moment(pages: [Page], states: [State], machines: [FittedMachine]) {
-  require is_reading(pages, states, machines), has_all_replaced(states[0])
-  claim are_read_in_turn(pages, states[0], machines)
+pub proof fn a_reading_is_of_one_moment(
+  pages: [Page],
+  states: [State],
+  fleets: [List<FittedMachine>],
+) {
+  require is_reading(pages, states, fleets), has_all_replaced(states[0])
+  claim are_read_in_turn(pages, states[0], fleets[0])
 
   prove every i in 1..pages.size {
-    pages[i - 1].next is some(from) and is_page(pages[i], states[0], machines, from)
+    pages[i - 1].next is some(from) and is_page(pages[i], states[0], fleets[0], from)
   } by {
-    start_is_kept(pages, states, machines, i - 1)
-    page_is_as_it_was(pages[i], states[0], states[i], machines, pages[i - 1].next)
+    start_is_kept(pages, states, fleets, i - 1)
+    page_is_as_it_was(pages[i], states[0], states[i], fleets[0], fleets[i], pages[i - 1].next)
   }
 }
 
-proof fn start_is_kept(pages: [Page], states: [State], machines: [FittedMachine], at: Int) {
-  require is_reading(pages, states, machines), 0 <= at < pages.size
+proof fn start_is_kept(pages: [Page], states: [State], fleets: [List<FittedMachine>], at: Int) {
+  require is_reading(pages, states, fleets), 0 <= at < pages.size
   decreases at
   claim if pages[at].next is some(next) { next.start.edition == states[0].edition }
 
-  if at > 0 { start_is_kept(pages, states, machines, at - 1) }
+  if at > 0 { start_is_kept(pages, states, fleets, at - 1) }
 }
 
 proof fn page_is_as_it_was(
   page: Page,
   first: State,
   later: State,
-  machines: [FittedMachine],
+  were: [FittedMachine],
+  now: [FittedMachine],
   from: Cursor?,
 ) {
-  require comes_after(later, first), has_no_news(later, machines, first.edition)
-  require has_all_replaced(first), is_page(page, later, machines, from)
-  claim is_page(page, first, machines, from)
+  require comes_after(later, first), has_no_news(later, now, first.edition)
+  require are_as_they_were(later, now, first, were)
+  require has_all_replaced(first), is_page(page, later, now, from)
+  claim is_page(page, first, were, from)
 
   prove every number: Int {
-    every machine in machines {
-      is_open(later, number, machine) == is_open(first, number, machine)
+    every at in 0..now.size {
+      is_open(later, number, now[at]) == is_open(first, number, were[at])
     }
   } by {
-    readings.stays_open(first, later, machines, machine, number)
+    readings.stays_open(first, later, now, now[at], were[at], number)
   }
 
-  prove every shown in page.bulletins { is_right(shown, first, machines) } by {
-    unfold is_right(shown, first, machines)
-    unfold is_right(shown, later, machines)
+  prove every number: Int {
+    concerns(later, number, now) == concerns(first, number, were)
+  }
+
+  prove every shown in page.bulletins { is_right(shown, first, were) } by {
+    prove targets_of(later, shown.number) == targets_of(first, shown.number)
+    prove every at in 0..now.size {
+      every affected in shown.machines {
+        explains(affected.matched, now[at], targets_of(later, shown.number))
+          == explains(affected.matched, were[at], targets_of(first, shown.number))
+      }
+    }
+
+    unfold is_right(shown, first, were)
+    unfold is_right(shown, later, now)
   }
 }

@@ -10,39 +10,41 @@ import ./fleet { Fleet }
 import ./hardware { FittedMachine }
 import ./labels { Code, Serial }
 import ./paging { PageSize, Paging }
-import ./readings { comes_after, Cursor, has_no_news, may_go_on, start_at }
-import ./reasons { explains, Reason }
+import ./readings { comes_after, Cursor, has_no_news, is_as_it_was, may_go_on, start_at }
+import ./reasons { explains, Reason, reason_for }
 import ./state { Bulletin, database, State }
-import ./status { is_open, Standing }
+import ./status { is_open }
 import ./suspects { has_all_replaced }
+import ./targets { hitting, Target }
 
 pub fn add_routes(edit router: http.Router<Text>) {
   // A notice isn't split between pages. For the largest fleet, with the longest labels and every
   // part suspect, it's over 400 MB, which needs more than a request's usual memory and CPU time.
-  largest = http.Options { memory: 4 << 30, cpu: 5s }
+  // There's no limit on remedies either, and a page may have to get past all of that fleet's.
+  largest = http.Options { memory: 4 << 30, cpu: 5s, time_limit: 5m }
   router.with(largest, group => group.read("GET /my/bulletins", list_own))
   router.read("GET /machines/:serial/bulletins", list_for_machine)
 }
 
 pub data Affected { serial: Serial, model: Code, reason: Text, matched: Reason }
 
-pub spec fn names(affected: Affected, standing: Standing) -> Bool {
-  affected.serial == standing.machine.serial
-    and affected.model == standing.machine.model
-    and affected.matched == standing.reason
+spec fn names(affected: Affected, machine: FittedMachine, targets: [Target]) -> Bool {
+  affected.serial == machine.serial
+    and affected.model == machine.model
+    and explains(affected.matched, machine, targets)
     and affected.reason == affected.matched.in_words()
 }
 
-pub fn affected_by(standing: Standing) -> Affected {
-  claim names(result, standing)
-
-  Standing { machine, reason, .. } = standing
-  Affected {
-    serial: machine.serial,
-    model: machine.model,
-    reason: reason.in_words(),
-    matched: reason,
+// `hits` is those of a bulletin's targets that hit the machine.
+pub fn affected_by(machine: FittedMachine, hits: [read Target]) -> Affected {
+  proved require not hits.is_empty()
+  claim result.serial == machine.serial
+  claim every targets: List<Target> {
+    if hits == hitting(machine, targets) { names(result, machine, targets) }
   }
+
+  matched = reason_for(machine, hits) else panic("a target hits the machine")
+  Affected { serial: machine.serial, model: machine.model, reason: matched.in_words(), matched }
 }
 
 // A bulletin as an owner sees it. It has their machines in place of its targets.
@@ -84,13 +86,18 @@ fn notice(state: State, number: Int, fleet: Fleet) -> Notice? {
     shown.number == number and is_right(shown, state, fleet.machines)
   }
 
+  // A reason can name 100 parts, so none is worked out for a machine that's done.
   standings = status.standings(state, number, fleet)
+  if standings.all(standing => standing.status is :done) { return none }
+
+  Bulletin { title, fault, remedy, published_at, targets, .. } = try state.bulletins.get(number)
+  hits = fleet.hits(targets)
   var machines = List<Affected>()
   for done, standing in standings {
     invariant machines.all_distinct(affected => affected.serial)
     invariant every affected in machines {
       any i in 0..done {
-        standings[i].status is :open and names(affected, standings[i])
+        standings[i].status is :open and names(affected, standings[i].machine, targets)
       }
     }
 
@@ -99,11 +106,11 @@ fn notice(state: State, number: Int, fleet: Fleet) -> Notice? {
         or any affected in machines { affected.serial == standings[i].machine.serial }
     }
 
-    if standing.status is :open { machines.push(affected_by(standing)) }
+    if standing.status is :open {
+      machines.push(affected_by(standing.machine, hits[standing.at]))
+    }
   }
 
-  if machines.is_empty() { return none }
-  Bulletin { title, fault, remedy, published_at, .. } = try state.bulletins.get(number)
   Notice { number, title, fault, remedy, published_at, machines }
 }
 

@@ -8,10 +8,11 @@ import sha256 { Sha256 }
 import ./coverage { is_in_force, replaces }
 import ./fleet { Fleet }
 import ./hardware { FittedMachine, Part }
+import ./labels { Code }
 import ./state { State }
-import ./status { is_done, is_open }
+import ./status { counts_for, is_done_by, is_open, is_remedy_for }
 import ./suspects { descends, has_all_replaced, is_suspect_for }
-import ./targets { is_hit }
+import ./targets { is_hit, Target }
 
 // What a reading's first page was worked out from. `machines` is a hash of just the list's own, so
 // a cursor says nothing of anyone else's.
@@ -43,7 +44,7 @@ pub fn start_of(state: State, fleet: Fleet, from: Cursor?) -> Start {
   claim succeeds == may_go_on(state, fleet.machines, from)
   claim if succeeds { result == start_at(state, fleet.machines, from) }
 
-  machines = fingerprint(fleet.machines)
+  machines = fingerprint(state, fleet.machines)
   start = from?.start else return Start { edition: state.edition, machines }
 
   // A cursor can be from a later edition if the data has been restored from a backup.
@@ -60,28 +61,46 @@ pub fn start_of(state: State, fleet: Fleet, from: Cursor?) -> Start {
 }
 
 pub spec fn start_at(state: State, machines: [FittedMachine], from: Cursor?) -> Start {
-  from?.start else Start { edition: state.edition, machines: fingerprint(machines) }
+  from?.start else Start { edition: state.edition, machines: fingerprint(state, machines) }
 }
 
 pub spec fn may_go_on(state: State, machines: [FittedMachine], from: Cursor?) -> Bool {
   start = from?.start else return true
-  start.machines == fingerprint(machines)
+  start.machines == fingerprint(state, machines)
     and start.edition <= state.edition
     and has_no_news(state, machines, start.edition)
 }
 
-fn fingerprint(machines: [FittedMachine]) -> [u8; 32] {
+fn fingerprint(state: State, machines: [FittedMachine]) -> [u8; 32] {
   var hash = Sha256.new()
   for machine in machines {
     hash.add(bytes.encode(machine))
-
-    // These are added apart, so that a cursor from before there were remedies still works.
-    if machine.remedies_recorded > 0 {
-      hash.add(bytes.encode((machine.remedies_recorded, machine.remedies)))
-    }
+    add_remedies(edit hash, state, machine)
   }
 
   hash.digest()
+}
+
+// Adds each of the machine's remedies, and which of its present parts that one still counts for.
+fn add_remedies(edit hash: Sha256, state: State, machine: FittedMachine) {
+  if state.remedies.count_under(machine.serial) == 0 { return }
+
+  var positions = Map<Code, Int>()
+  for at, part in machine.parts { positions[part.id] = at }
+  for row in state.remedies.all().under(machine.serial) {
+    recorded = row.key().1
+    summary = row.read(remedy => {
+      var counted = List.filled(machine.parts.size, false)
+      if remedy.undone_at is not none { return none }
+      for id in remedy.parts {
+        if positions.get(id) is some(at) { counted[at] = machine.fitted_after[at] < recorded }
+      }
+
+      some((remedy.bulletin, copy remedy.model, counted))
+    })
+
+    hash.add(bytes.encode((recorded, summary)))
+  }
 }
 
 // Whether a bulletin that's aimed at one of the machines has been published or withdrawn since this
@@ -135,21 +154,44 @@ pub proof fn changes_add_up(first: State, before: State, after: State) {
   claim comes_after(after, first)
 }
 
+// The machine has the same model and parts in both states, and its remedies count for the same.
+// That's what `fingerprint` is there to notice.
+pub spec fn is_as_it_was(
+  later: State,
+  now: FittedMachine,
+  first: State,
+  was: FittedMachine,
+) -> Bool {
+  now.serial == was.serial
+    and now.model == was.model
+    and now.parts == was.parts
+    and every recorded: Int {
+      (every number: Int {
+        is_remedy_for(later, number, now, recorded) == is_remedy_for(first, number, was, recorded)
+      })
+        and (every at: Int {
+          counts_for(later, now, recorded, at) == counts_for(first, was, recorded, at)
+        })
+    }
+}
+
 // News that's aimed at none of the machines opens and closes nothing for them.
 pub proof fn stays_open(
   first: State,
   later: State,
   machines: [FittedMachine],
-  machine: FittedMachine,
+  now: FittedMachine,
+  was: FittedMachine,
   number: Int,
 ) {
-  require has_all_replaced(first), comes_after(later, first)
-  require has_no_news(later, machines, first.edition), machines.has(machine)
-  claim is_open(later, number, machine) == is_open(first, number, machine)
+  require has_all_replaced(first), comes_after(later, first), is_as_it_was(later, now, first, was)
+  require has_no_news(later, machines, first.edition), machines.has(now)
+  claim is_open(later, number, now) == is_open(first, number, was)
 
-  prove is_in_force(later, number, machine) == is_in_force(first, number, machine)
+  prove every target: Target { is_hit(now, target) == is_hit(was, target) }
+  prove is_in_force(later, number, now) == is_in_force(first, number, was)
 
-  if is_in_force(first, number, machine) {
+  if is_in_force(first, number, was) {
     prove every older: Int {
       descends(later, number, older) == descends(first, number, older)
     } by {
@@ -157,7 +199,11 @@ pub proof fn stays_open(
     }
 
     prove every part: Part {
-      is_suspect_for(later, number, machine, part) == is_suspect_for(first, number, machine, part)
+      is_suspect_for(later, number, now, part) == is_suspect_for(first, number, was, part)
+    }
+
+    prove every recorded: Int {
+      is_done_by(later, number, now, recorded) == is_done_by(first, number, was, recorded)
     }
   }
 }

@@ -27,7 +27,7 @@ pub fn reason_for(machine: FittedMachine, hits: [read Target]) -> Reason? {
   }
 }
 
-pub fn suspects_in(machine: FittedMachine, hits: [read Target]) -> List<Part> {
+fn suspects_in(machine: FittedMachine, hits: [read Target]) -> List<Part> {
   claim every targets: List<Target> {
     if hits == hitting(machine, targets) {
       every part: Part {

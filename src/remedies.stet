@@ -75,7 +75,13 @@ fn parts_to_remedy(state: State, bulletin: Int, machine: FittedMachine) -> List<
     fail error.conflict("That bulletin is already done for this machine.", code: "already_done")
   }
 
-  suspects.parts_for(state, bulletin, fleet)[0].map(part => part.id)
+  marks = suspects.marks_for(state, bulletin, fleet)[0]
+  var ids = List<Code>()
+  for at, part in machine.parts {
+    if marks[at] { ids.push(part.id) }
+  }
+
+  ids
 }
 
 fn undo(caller: Staff<Text>, request: Request, serial: Serial, number: Int) -> Response {

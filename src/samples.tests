@@ -17,6 +17,7 @@ pub fn machine(number: Str, model: Str, parts: [(Str, Str, Str)] = []) -> Fitted
       kind: code(kind),
       batch: code(batch),
     }),
+    fitted_after: parts.map(_ => 0),
   }
 }
 

@@ -4,7 +4,7 @@ import server/saved_state { Tx }
 import server/store
 import ./changes
 import ./fleet { are_in_order }
-import ./hardware { FittedMachine, NewPart, Part, Remedy }
+import ./hardware { FittedMachine, NewPart, Part }
 import ./labels { Code, Serial }
 import ./readings { comes_after }
 import ./suspects { has_all_replaced }
@@ -113,12 +113,22 @@ pub data RemedyRecord {
   undone_at: Moment? = none,
 }
 
+// `standing` finds the remedies that haven't been undone, by their machine and their bulletin.
+pub data RemedyIndexes { standing: store.Index<(Serial, Int)> }
+
+pub RemedyIndexes is store.Indexes<(Serial, Int), RemedyRecord> {
+  fn add_keys(edit self, key: (Serial, Int), remedy: RemedyRecord) {
+    if remedy.undone_at is none { @standing.add((key.0, remedy.bulletin)) }
+  }
+}
+
 pub type State {
   pub machines: store.Table<Serial, Machine, store.InMemory, MachineIndexes> = store.Table(),
   pub parts: store.Table<Code, PartRecord, store.InMemory, PartIndexes> = store.Table(),
   pub swaps: store.Table<Text, Swap, store.InMemory, SwapIndexes> = store.Table(),
   pub bulletins: store.Table<Int, Bulletin, store.InMemory, BulletinIndexes> = store.Table(),
-  pub remedies: store.Table<(Serial, Int), RemedyRecord> = store.Table(),
+  pub remedies: store.Table<(Serial, Int), RemedyRecord, store.InMemory, RemedyIndexes> =
+    store.Table(),
 
   // Goes up each time that a bulletin is published or withdrawn.
   pub edition: Int = 0,
@@ -129,7 +139,7 @@ pub State is store.Tables
 pub const database = saved_state.Database<State>.new()
 
 // `fitted` has all the parts that are now recorded in the machine, and no others.
-spec fn is_fitted_as(
+pub spec fn is_fitted_as(
   state: State,
   serial: Serial,
   machine: Machine,
@@ -137,46 +147,18 @@ spec fn is_fitted_as(
 ) -> Bool {
   fitted.serial == serial
     and fitted.model == machine.model
-    and (every part in fitted.parts {
+    and (every at, part in fitted.parts {
       state.parts.row(part.id) is some(record)
         and record.machine == some(serial)
         and record.kind == part.kind
         and record.batch == part.batch
+        and fitted.fitted_after.get(at) == some(record.fitted_after)
     })
     and (every id: Code {
       if state.parts.row(id) is some(record) and record.machine == some(serial) {
         any part in fitted.parts { part.id == id }
       }
     })
-    and are_its_remedies(state, serial, fitted.remedies)
-}
-
-// These are all the machine's remedies that haven't been undone, and no others.
-pub spec fn are_its_remedies(state: State, serial: Serial, remedies: [Remedy]) -> Bool {
-  (every remedy in remedies {
-    any number: Int { stands_for(remedy, state, serial, number) }
-  })
-    and (every number: Int {
-      if state.remedies.row((serial, number)) is some(record) and record.undone_at is none {
-        any remedy in remedies { stands_for(remedy, state, serial, number) }
-      }
-    })
-}
-
-pub spec fn stands_for(remedy: Remedy, state: State, serial: Serial, number: Int) -> Bool {
-  opaque
-
-  state.remedies.row((serial, number)) is some(record)
-    and record.undone_at is none
-    and remedy.bulletin == record.bulletin
-    and remedy.model == record.model
-    and every id: Code {
-      remedy.parts.has(id)
-        == (record.parts.has(id)
-          and state.parts.row(id) is some(part)
-          and part.machine == some(serial)
-          and part.fitted_after < number)
-    }
 }
 
 pub fn State.parts_in(self, serial: Serial) -> List<(Code, PartRecord)> {
@@ -189,47 +171,12 @@ pub fn State.fitted(self, serial: Serial, machine: Machine) -> FittedMachine {
   claim is_fitted_as(self, serial, machine, result)
 
   records = @parts_in(serial)
-  parts = records.map(((id, record)) => record.as_part(id))
   FittedMachine {
     serial,
     model: machine.model,
-    parts,
-    remedies: @standing_remedies(serial, records),
-    remedies_recorded: @remedies.count_under(serial),
+    parts: records.map(((id, record)) => record.as_part(id)),
+    fitted_after: records.map(((_, record)) => record.fitted_after),
   }
-}
-
-// `fitted` is the machine's rows of `parts`.
-fn State.standing_remedies(self, serial: Serial, fitted: [(Code, PartRecord)]) -> List<Remedy> {
-  proved require are_its_parts(self, serial, fitted)
-  claim are_its_remedies(self, serial, result)
-
-  recorded = @remedies.all().under(serial).to_list()
-  var standing = List<Remedy>()
-  for done, (key, record) in recorded {
-    invariant every remedy in standing {
-      any number: Int { stands_for(remedy, self, serial, number) }
-    }
-
-    invariant every i in 0..done {
-      recorded[i].1.undone_at is not none
-        or any remedy in standing { stands_for(remedy, self, serial, recorded[i].0.1) }
-    }
-
-    if record.undone_at is not none { continue }
-    number = key.1
-    parts = record.parts.filter(
-      id => fitted.any(((other, part)) => other == id and part.fitted_after < number)
-    )
-    remedy = Remedy { bulletin: record.bulletin, model: record.model, parts }
-    prove stands_for(remedy, self, serial, number) by {
-      unfold stands_for(remedy, self, serial, number)
-    }
-
-    standing.push(remedy)
-  }
-
-  standing
 }
 
 spec fn are_its_parts(state: State, serial: Serial, rows: [(Code, PartRecord)]) -> Bool {

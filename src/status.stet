@@ -3,26 +3,53 @@
 import ./coverage { covers, InForce, is_in_force, replaces, targets_of }
 import ./fleet { Fleet }
 import ./hardware { FittedMachine, Part }
-import ./reasons { explains, is_suspect, Reason }
-import ./state { are_its_remedies, stands_for, State }
+import ./labels { Code }
+import ./reasons { is_suspect }
+import ./state { is_fitted_as, Machine, State }
 import ./suspects { are_suspects, descends, is_suspect_for }
 
 pub type Status = open | done
 
 // One remedy has to answer for all the suspect parts.
 pub spec fn is_done(state: State, number: Int, machine: FittedMachine) -> Bool {
-  any remedy in machine.remedies {
-    remedy.bulletin == number and remedy.model == machine.model and every part in machine.parts {
-      if is_suspect_for(state, number, machine, part) { remedy.parts.has(part.id) }
-    }
+  any recorded: Int { is_done_by(state, number, machine, recorded) }
+}
+
+// `recorded` is the number of one of the machine's remedies.
+pub spec fn is_done_by(state: State, number: Int, machine: FittedMachine, recorded: Int) -> Bool {
+  is_remedy_for(state, number, machine, recorded) and every at, part in machine.parts {
+    if is_suspect_for(state, number, machine, part) { counts_for(state, machine, recorded, at) }
   }
+}
+
+pub spec fn is_remedy_for(
+  state: State,
+  number: Int,
+  machine: FittedMachine,
+  recorded: Int,
+) -> Bool {
+  state.remedies.row((machine.serial, recorded)) is some(remedy)
+    and remedy.bulletin == number
+    and remedy.undone_at is none
+    and remedy.model == machine.model
+}
+
+// The remedy had the machine's part at this position, which has been there ever since.
+pub spec fn counts_for(state: State, machine: FittedMachine, recorded: Int, at: Int) -> Bool {
+  state.remedies.row((machine.serial, recorded)) is some(remedy)
+    and remedy.undone_at is none
+    and machine.parts.get(at) is some(part)
+    and remedy.parts.has(part.id)
+    and machine.fitted_after.get(at) is some(after)
+    and after < recorded
 }
 
 pub spec fn is_open(state: State, number: Int, machine: FittedMachine) -> Bool {
   is_in_force(state, number, machine) and not is_done(state, number, machine)
 }
 
-pub data Standing { machine: read FittedMachine, reason: Reason, status: Status }
+// `at` is the machine's position in the fleet.
+pub data Standing { at: Int, machine: read FittedMachine, status: Status }
 
 // Returns those of the fleet's machines that the bulletin is in force for.
 pub fn standings(state: State, number: Int, fleet: Fleet) -> List<Standing> {
@@ -33,9 +60,9 @@ pub fn standings(state: State, number: Int, fleet: Fleet) -> List<Standing> {
   }
 
   claim every found in result {
-    fleet.machines.has(found.machine)
+    0 <= found.at < fleet.machines.size
+      and fleet.machines[found.at] == found.machine
       and is_in_force(state, number, found.machine)
-      and explains(found.reason, found.machine, targets_of(state, number))
       and (found.status is :done) == is_done(state, number, found.machine)
   }
 
@@ -44,39 +71,83 @@ pub fn standings(state: State, number: Int, fleet: Fleet) -> List<Standing> {
   affected = coverage.in_force(state, number, fleet)
 
   // Going through all that a bulletin replaces can take long, and only matters to a remedy.
-  has_remedies =
-    affected.any(found => found.machine.remedies.any(remedy => remedy.bulletin == number))
-  suspect_parts = if has_remedies { suspects.parts_for(state, number, fleet) } else { [] }
-
-  spec all_found = affected
+  has_remedies = affected.any(found => not remedies_for(state, number, found.machine).is_empty())
+  marks = if has_remedies { suspects.marks_for(state, number, fleet) } else { [] }
   var judged = List<Standing>()
-  for done, found in take affected {
+  for done, found in affected {
     invariant judged.size == done
     invariant every i in 0..done {
-      judged[i].machine == all_found[i].machine
-        and judged[i].reason == all_found[i].reason
+      judged[i].at == affected[i].at
+        and judged[i].machine == affected[i].machine
         and (judged[i].status is :done) == is_done(state, number, judged[i].machine)
     }
 
-    InForce { at, machine, reason } = take found
-    status = if has_remedies { status_of(state, number, machine, suspect_parts[at]) } else { :open }
-    judged.push(Standing { machine, reason, status })
+    InForce { at, machine } = found
+    status = if has_remedies { status_of(state, number, machine, marks[at]) } else { :open }
+    judged.push(Standing { at, machine, status })
   }
 
   judged
 }
 
-fn status_of(state: State, number: Int, machine: FittedMachine, suspect_parts: [Part]) -> Status {
-  proved require are_suspects(suspect_parts, state, number, machine)
+// The numbers of the machine's remedies for this bulletin, apart from those that have been undone.
+fn remedies_for(state: State, number: Int, machine: FittedMachine) -> List<Int> {
+  claim every recorded: Int {
+    result.has(recorded)
+      == (state.remedies.row((machine.serial, recorded)) is some(remedy)
+        and remedy.bulletin == number
+        and remedy.undone_at is none)
+  }
+
+  keys = state.remedies.all_with_key(it => it.standing, (machine.serial, number)).keys()
+  keys.map(key => key.1)
+}
+
+fn status_of(state: State, number: Int, machine: FittedMachine, marks: [Bool]) -> Status {
+  proved require are_suspects(marks, state, number, machine)
   claim (result is :done) == is_done(state, number, machine)
 
-  is_remedied = machine.remedies.any(remedy => {
-    remedy.bulletin == number
-      and remedy.model == machine.model
-      and suspect_parts.all(part => remedy.parts.has(part.id))
-  })
+  // There's no limit on remedies, so they're read where they are, and not copied.
+  for recorded in remedies_for(state, number, machine) {
+    is_enough = state.remedies.read((machine.serial, recorded), remedy => {
+      remedy.model == machine.model and answers_for(remedy.parts, recorded, machine, marks)
+    })
 
-  if is_remedied { :done } else { :open }
+    prove (is_enough == some(true)) == is_done_by(state, number, machine, recorded)
+    if is_enough == some(true) { return :done }
+  }
+
+  :open
+}
+
+// Whether each marked part is one of a remedy's `ids`, and was fitted before it.
+fn answers_for(ids: [Code], recorded: Int, machine: FittedMachine, marks: [Bool]) -> Bool {
+  proved require marks.size == machine.parts.size
+  claim result == every at, part in machine.parts {
+    if marks[at] {
+      ids.has(part.id) and machine.fitted_after.get(at) is some(after) and after < recorded
+    }
+  }
+
+  // A remedy has its parts in the machine's order, so each search goes on from the last.
+  var next = 0
+  for at, part in machine.parts {
+    invariant 0 <= next <= ids.size
+    invariant every i in 0..at {
+      if marks[i] {
+        ids.has(machine.parts[i].id)
+          and machine.fitted_after.get(i) is some(after)
+          and after < recorded
+      }
+    }
+
+    if not marks[at] { continue }
+    if machine.fitted_after[at] >= recorded { return false }
+    while next < ids.size and ids[next] != part.id { next += 1 }
+    if next == ids.size and not ids.has(part.id) { return false }
+  }
+
+  true
 }
 
 // A part that a bulletin suspects puts a warning on its machine's list, by that bulletin or one
@@ -86,9 +157,10 @@ pub proof fn an_unremedied_part_is_warned_of(
   number: Int,
   machine: FittedMachine,
   part: Part,
+  registered: Machine,
 ) {
   require machine.parts.has(part), is_suspect(part, machine, targets_of(state, number))
-  require are_its_remedies(state, machine.serial, machine.remedies)
+  require is_fitted_as(state, machine.serial, registered, machine)
   require every recorded: Int {
     if state.remedies.row((machine.serial, recorded)) is some(remedy)
         and remedy.parts.has(part.id) {
@@ -98,12 +170,6 @@ pub proof fn an_unremedied_part_is_warned_of(
 
   claim any newer: Int {
     descends(state, newer, number) and is_open(state, newer, machine)
-  }
-
-  prove every remedy in machine.remedies {
-    every recorded: Int {
-      if stands_for(remedy, state, machine.serial, recorded) { not remedy.parts.has(part.id) }
-    }
   }
 
   a_descendant_is_in_force(state, number, machine)

@@ -5,7 +5,7 @@ import ./fleet { Fleet }
 import ./hardware { FittedMachine, Part }
 import ./reasons { is_suspect }
 import ./state { State }
-import ./targets { is_hit, Target }
+import ./targets { Batch, is_hit, Target }
 
 // `newer` is `older`, or replaces it, directly or through others.
 pub spec fn descends(state: State, newer: Int, older: Int) -> Bool {
@@ -22,54 +22,91 @@ pub spec fn is_suspect_for(state: State, number: Int, machine: FittedMachine, pa
   }
 }
 
-pub spec fn are_suspects(parts: [Part], state: State, number: Int, machine: FittedMachine) -> Bool {
-  (every part in parts {
-    machine.parts.has(part) and is_suspect_for(state, number, machine, part)
-  })
-    and (every part in machine.parts {
-      if is_suspect_for(state, number, machine, part) { parts.has(part) }
-    })
+// `marks` says of each of the machine's parts whether it's suspect.
+pub spec fn are_suspects(marks: [Bool], state: State, number: Int, machine: FittedMachine) -> Bool {
+  marks.size == machine.parts.size and every at, part in machine.parts {
+    marks[at] == is_suspect_for(state, number, machine, part)
+  }
 }
 
-// For each of the fleet's machines, its suspect parts.
-pub fn parts_for(state: State, number: Int, fleet: Fleet) -> List<List<Part>> {
+// For each of the fleet's machines, which of its parts are suspect.
+pub fn marks_for(state: State, number: Int, fleet: Fleet) -> List<List<Bool>> {
   claim result.size == fleet.machines.size
   claim every at, machine in fleet.machines { are_suspects(result[at], state, number, machine) }
 
-  batches = batch_targets(state, number, fleet)
-  hits = fleet.hits(batches)
-  var found = List<List<Part>>()
+  reach = reach_of(state, lineage(state, number), fleet)
+  var marks = List<List<Bool>>()
   for at, machine in fleet.machines {
-    invariant found.size == at
-    invariant every i in 0..at { are_suspects(found[i], state, number, fleet.machines[i]) }
+    invariant marks.size == at
+    invariant every i in 0..at { are_suspects(marks[i], state, number, fleet.machines[i]) }
 
-    found.push(reasons.suspects_in(machine, hits[at]))
+    prove every part: Part {
+      reaches(reach, Batch { kind: part.kind, batch: part.batch }, at)
+        == is_suspect_for(state, number, machine, part)
+    }
+
+    marks.push(
+      machine.parts.map(part => reaches(reach, Batch { kind: part.kind, batch: part.batch }, at))
+    )
   }
 
-  found
+  marks
 }
 
-// The targets that make a part of one of the fleet's machines suspect.
-fn batch_targets(state: State, number: Int, fleet: Fleet) -> List<Target> {
-  claim every machine in fleet.machines {
-    every part: Part {
-      is_suspect(part, machine, result) == is_suspect_for(state, number, machine, part)
+// For each batch, the positions of the machines that a target which names it hits. However many
+// targets there are, it has no more positions than the fleet has parts.
+type Reach = Map<Batch, Set<Int>>
+
+fn reaches(reach: Reach, batch: Batch, at: Int) -> Bool {
+  reach.get(batch) is some(positions) and positions.has(at)
+}
+
+spec fn names(targets: [Target], batch: Batch, machine: FittedMachine) -> Bool {
+  any target in targets { target.part == some(batch) and is_hit(machine, target) }
+}
+
+// There's no limit on these bulletins, so only one's targets are held at a time.
+fn reach_of(state: State, numbers: [Int], fleet: Fleet) -> Reach {
+  claim every at, machine in fleet.machines {
+    every batch: Batch {
+      reaches(result, batch, at)
+        == any number in numbers { names(targets_of(state, number), batch, machine) }
     }
   }
 
-  numbers = lineage(state, number)
-  inherited = coverage.targets_in(state, numbers, fleet)
-  prove every older: Int {
-    if descends(state, number, older) {
-      every machine in fleet.machines {
-        every target in targets_of(state, older) {
-          if is_hit(machine, target) { inherited.has(target) }
-        }
+  var reach = Reach()
+  for done, number in numbers {
+    invariant every at, machine in fleet.machines {
+      every batch: Batch {
+        reaches(reach, batch, at)
+          == any earlier in numbers[..done] { names(targets_of(state, earlier), batch, machine) }
       }
     }
+
+    add_reach(edit reach, coverage.targets_in(state, number, fleet), fleet)
   }
 
-  inherited.filter(target => target.part is not none)
+  reach
+}
+
+fn add_reach(edit reach: Reach, targets: [Target], fleet: Fleet) {
+  claim every at, machine in fleet.machines {
+    every batch: Batch {
+      reaches(reach, batch, at) == (reaches(old reach, batch, at) or names(targets, batch, machine))
+    }
+  }
+
+  for done, target in targets {
+    invariant every at, machine in fleet.machines {
+      every batch: Batch {
+        reaches(reach, batch, at)
+          == (reaches(old reach, batch, at) or names(targets[..done], batch, machine))
+      }
+    }
+
+    named = target.part else continue
+    reach.get_or_insert(named, Set()).extend(fleet.hit_by(target))
+  }
 }
 
 // The bulletin and all that it descends from. Each is visited once, however many ways lead to it.

@@ -18,8 +18,15 @@ fn suspects_of(bulletins: [Bulletin]) -> List<Text> {
     machine("SN-2", "BRIO", [("D3", "DISK", "B1"), ("D4", "DISK", "B1")]),
   ]
 
-  parts_for(state, bulletins.size, Fleet(machines))
-    .map(parts => parts.map(part => "{part.id}").join(" "))
+  marks = marks_for(state, bulletins.size, Fleet(machines))
+  List.filled_by(machines.size, at => {
+    var ids = List<Text>()
+    for i, part in machines[at].parts {
+      if marks[at][i] { ids.push("{part.id}") }
+    }
+
+    ids.join(" ")
+  })
 }
 
 test "a part is suspect if a target that hits its machine names its batch" {
