@@ -2,7 +2,7 @@
 import json
 import tasks
 import server/scenarios { kill, start, TestClient }
-import ./scenes { draft, hire, shown, sign_up, with_server }
+import ./scenes { back_up, draft, hire, restore, shown, sign_up, with_server }
 
 data People { ann: TestClient, engineer: TestClient, shop: TestClient, registrar: TestClient }
 
@@ -208,5 +208,41 @@ test "a page that races a replacement has the older bulletin, or is refused" wit
     }
 
     expect_list_changed(people.ann, own_list, from)
+  })
+}
+
+test "a reading doesn't outlast a restore that loses its bulletins, whatever follows"
+    with scenarios {
+  with_server(() => {
+    people = People {
+      ann: sign_up("ann"),
+      engineer: hire("eve", "engineer"),
+      shop: hire("sam", "shop"),
+      registrar: hire("rita", "registrar"),
+    }
+
+    people.register("SN-9", "ARIA", "ann")
+    for _ in 0..2 { people.publish(aria) }
+    backup = back_up()
+    for _ in 0..2 { people.publish(aria) }
+
+    path = each(own_list, "/machines/SN-9/bulletins")
+    from = read_page(people.ann, path, "", [4], limit: 1) else panic("no second page")
+    kill()
+    start([])
+    expect read_page(people.ann, path, from, [3, 2, 1], limit: 50) is none
+
+    restore(backup)
+    expect_list_changed(people.ann, path, from)
+
+    other = draft(aria).replace("Noise", "Smoke")
+    expect people.engineer.post("/bulletins", other).int_at("number") == 3
+    if each(true, false) {
+      expect people.engineer.post("/bulletins", other).int_at("number") == 4
+    } else {
+      people.withdraw(1)
+    }
+
+    expect_list_changed(people.ann, path, from)
   })
 }
