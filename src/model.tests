@@ -4,7 +4,7 @@
 // server's code.
 import json
 import server/scenarios { kill, start, TestClient }
-import ./scenes { hire, sign_up, with_server }
+import ./scenes { back_up, hire, restore, sign_up, with_server }
 
 // The numbers sort one way as numbers and another as text. The rows are in the order of a reply.
 table Computer | serial: Str | number: Int | model: Str {
@@ -71,7 +71,7 @@ type Step =
 
 type Steps = List<Step> where it.size <= 20
 
-data Published { aims: List<Aim>, replaces: List<Int>, is_withdrawn: Bool = false }
+data Published { title: Text, aims: List<Aim>, replaces: List<Int>, is_withdrawn: Bool = false }
 
 // `taken_out` has each piece that has left the computer since.
 data Remedied {
@@ -97,7 +97,7 @@ data Swapped {
 data Visit { computer: Computer, other: Computer?, own_side: Swapped, whole: Swapped }
 
 // `owners` and `models` are by Computer, `places` and `batches` by Piece, and `bulletins` by
-// number, counting from 1.
+// number, counting from 1. `restores` goes in each title, since a number can be given out again.
 data World {
   owners: List<Owner>,
   models: List<Computer> = [:nine, :ten, :eleven, :hundred],
@@ -106,6 +106,7 @@ data World {
   bulletins: List<Published> = [],
   remedies: List<Remedied> = [],
   visits: List<Visit> = [],
+  restores: Int = 0,
 }
 
 // The pieces in this computer that are from this batch.
@@ -202,7 +203,7 @@ fn World.expected(self, computers: [Computer]) -> List<Notice> {
     machines = open.map(computer => @affected(bulletin, computer))
     notices.push(Notice {
       number,
-      title: "T{number}",
+      title: bulletin.title,
       fault: "F{number}",
       remedy: "R{number}",
       machines,
@@ -318,12 +319,14 @@ fn hire_staff() -> Staff {
 fn World.publish(edit self, staff: Staff, take aims: List<Aim>, backs: [Int]) {
   replaces = @picks(backs)
   number = @bulletins.size + 1
-  body = `{"title":"T#","fault":"F#","remedy":"R#","targets":[@],"replaces":%}`
+  title = "T{number}.{@restores}"
+  body = `{"title":"$","fault":"F#","remedy":"R#","targets":[@],"replaces":%}`
+    .replace("$", title)
     .replace("#", "{number}")
     .replace("@", aims.map(aim => target_json(aim)).join(","))
     .replace("%", json.encode(replaces))
   expect staff.engineer.post("/bulletins", body).int_at("number") == number
-  @bulletins.push(Published { aims, replaces })
+  @bulletins.push(Published { title, aims, replaces })
 }
 
 fn World.remedy(edit self, staff: Staff, bulletin: Int, computer: Computer) {
@@ -624,4 +627,51 @@ test "a reading gives its list as it stood at the first page, or ends for a chan
       readings = going_on
     }
   })
+}
+
+// Begins readings once `lost` has followed a backup, and then restores that. Each reading is tried
+// straight away, and again after each step of `since`. It may be refused, but any page that it's
+// given has to be from a list that's the same as at its first.
+fn play_restore(lost: [Step], since: [Step]) {
+  with_server(() => {
+    (clients, staff) = (Owner.all.map(owner => sign_up(owner.name)), hire_staff())
+    var world = set_up(staff)
+    for like in Piece.all { world.apply(staff, :publish(:batch(like))) }
+    (backup, backed_up) = (back_up(), copy world)
+    for step in lost { world.apply(staff, step) }
+    var readings = world.begin_readings(clients).map(one => Reading { ..one, may_end: true })
+
+    restore(backup)
+    world = World { ..backed_up, restores: 1 }
+    for done in 0..=since.size {
+      if done > 0 { world.apply(staff, since[done - 1]) }
+      for edit reading in readings {
+        _ = world.read_on(edit reading, clients[Int(reading.owner)], limit: 1)
+      }
+    }
+  })
+}
+
+test "across a restore, a reading gives its list as it stood at the first page, or ends" (
+  lost: GapSteps,
+  since: GapSteps,
+) with scenarios {
+  set_time_limit(120s)
+  play_restore(lost, since)
+}
+
+// A generated history seldom loses one change, and then makes another that's much like it.
+test "so it does when one change takes another's place" with scenarios {
+  set_time_limit(120s)
+  changes: List<Step> = [
+    :publish(:model(:nine)),
+    :publish(:model(:eleven)),
+    :replace(0, :range(Span { one_end: :nine, other_end: :hundred })),
+    :withdraw(1),
+    :withdraw(2),
+    :remedy(1),
+    :remedy(2),
+  ]
+
+  play_restore([each(changes)], [each(changes)])
 }
