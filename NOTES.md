@@ -8,7 +8,8 @@
    A part is never in two machines, and it moves when, and only as, a recorded swap says.
 3. A replaced bulletin stays in force for exactly the machines that its replacement doesn't cover,
    so a replacement never leaves me with no warning until its own remedy is done. If I read my list
-   to its end without being told to start again, I've seen exactly the list as it stood at one moment.
+   to its end without being told to start again, I've seen exactly the list as it stood at one moment,
+   even across a restore.
 4. Serial numbers compare by their numeric part, and both ends of a range are in it.
 5. The reason that I'm given is true of my machine, and names each part in it that the bulletin's
    own targets suspect.
@@ -48,8 +49,12 @@
   `next` leads to. A later page gets 409 `list_changed` if the list's machines, their models or their
   parts aren't as they were at the first page, or if a bulletin that covers one of them has been
   published or withdrawn since. So it does if a remedy has been recorded or undone on one of them, or
-  if a part that a remedy still counted for has been out of its machine, even if it's back. Nothing
-  else ends a reading, and it doesn't expire.
+  if a part that a remedy still counted for has been out of its machine, even if it's back. So it
+  does if a restore has lost the last publication or withdrawal before its first page, whatever
+  machines that was for. Nothing else ends a reading, and it doesn't expire.
+- A restore to data from a release that had no stamps (src/state.stet) ends every reading, and a
+  `next` from such a release gets 409. The first start on such data saves a stamp, so it needs room on
+  the disk, and that release then refuses the data.
 - On those two lists, a `from` that hasn't the form of a `next` gets 400, and an empty one gives the
   first page. A `next` from a list of other machines gets 409.
 - A bulletin that's in force for a machine is done if one of that machine's remedies for it meets all

@@ -113,6 +113,11 @@ pub fn mark_editions(before: State, after: State) -> Bool {
   })
 }
 
+pub fn stamp_editions(before: State, after: State) -> Bool {
+  after.stamps.all_old_rows(before.stamps, _ => false)
+    and (after.edition == before.edition or after.stamps.has(after.edition))
+}
+
 pub fn may_edit_remedies(before: State, after: State, rank: Int) -> Bool {
   after.remedies.all_changes(before.remedies, (_, _, _) => rank == Role.shop.rank)
 }

@@ -8,6 +8,7 @@ import server/auth
 import server/config
 import server/http
 import server/members
+import server/rules
 import server/saved_state
 import ./access { Role }
 import ./accounts
@@ -36,6 +37,16 @@ fn sign_in(request: http.SignInRequest) -> auth.SignIn<Text> {
   members.identify_caller(request, database.members())
 }
 
+// Data from before there were stamps has none for its edition, and a reading needs one. Other
+// starts make no change, so that they can still serve reads from a full disk.
+fn stamp_older_data() {
+  if database.state().is_stamped() { return }
+  database.change(rules.no_caller(), (state, tx) => {
+    tx.allow_when_full()
+    state.stamp_edition()
+  })
+}
+
 // HOSTS lists the names that the server answers to, and DATA is the folder for its data.
 fn main() {
   system.private_file_modes()  // so that this machine's other users can't read what it saves
@@ -48,6 +59,7 @@ fn main() {
   http_config.validate(host)
   with saved_state.Store = database.open() {
     members.add_admin_from_env("ADMIN_NAME", "ADMIN_PASSWORD", database, Role.admin.rank)
+    stamp_older_data()
     cores.each(config.core_count(port), _ => {
       http.serve(
         host,

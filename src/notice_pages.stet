@@ -165,22 +165,28 @@ spec fn are_as_they_were(
     and every at in 0..now.size { is_as_it_was(later, now[at], first, were[at]) }
 }
 
-// Each page was given from its own state and machines, and none was refused. The machines are as
-// they were at the first page, which takes for granted that no others have the same hash.
+// Each page was given from its own state and machines, and none was refused. Any backup may have
+// been restored in between. It takes for granted that no other machines have the same hash, and
+// that no stamp is drawn twice, so that a state which has the first page's has come from that
+// edition.
 pub spec fn is_reading(pages: [Page], states: [State], fleets: [List<FittedMachine>]) -> Bool {
   pages.size == states.size > 0
     and fleets.size == pages.size
     and is_given(pages[0], states[0], fleets[0], none)
     and every i in 1..pages.size {
-      comes_after(states[i], states[0])
+      (if has_stamp(states[i], states[0].edition, states[0].stamps.row(states[0].edition)) {
+        comes_after(states[i], states[0])
+      } else {
+        true
+      })
         and are_as_they_were(states[i], fleets[i], states[0], fleets[0])
         and pages[i - 1].next is some(from)
         and is_given(pages[i], states[i], fleets[i], from)
     }
 }
 
-// Whatever is published or withdrawn meanwhile, a reading gives the list as it stood at its first
-// page.
+// Whatever is published, withdrawn or restored meanwhile, a reading gives the list as it stood at
+// its first page.
 pub proof fn a_reading_is_of_one_moment(
   pages: [Page],
   states: [State],
@@ -200,7 +206,7 @@ pub proof fn a_reading_is_of_one_moment(
 proof fn start_is_kept(pages: [Page], states: [State], fleets: [List<FittedMachine>], at: Int) {
   require is_reading(pages, states, fleets), 0 <= at < pages.size
   decreases at
-  claim if pages[at].next is some(next) { next.start.edition == states[0].edition }
+  claim if pages[at].next is some(next) { next.start == start_at(states[0], fleets[0], none) }
 
   if at > 0 { start_is_kept(pages, states, fleets, at - 1) }
 }

@@ -10,7 +10,7 @@ import ./fleet { Fleet }
 import ./hardware { FittedMachine }
 import ./labels { Code, Serial }
 import ./paging { PageSize, Paging }
-import ./readings { comes_after, Cursor, has_no_news, is_as_it_was, may_go_on, start_at }
+import ./readings { comes_after, Cursor, has_no_news, has_stamp, is_as_it_was, may_go_on, start_at }
 import ./reasons { explains, Reason, reason_for }
 import ./state { Bulletin, database, State }
 import ./status { is_open }

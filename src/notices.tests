@@ -251,6 +251,7 @@ test "a long reading costs little behind many targets, even as others are publis
   misses = List.filled(299, `{"model":"BRIO"}`).join(",")
   (own, other) = (samples.bulletin("[{misses},\{\"model\":\"ARIA\"}]"), samples.bulletin(fan_9))
   var state = State {}, from: Cursor? = none
+  state.stamp_edition()
   for number in 1..=2_000 { state.bulletins.insert(number, own) }
   for number in reverse 1..=2_000 {
     page = page_of(state, fleet, from, 1)

@@ -9,14 +9,14 @@ import ./coverage { is_in_force, replaces }
 import ./fleet { Fleet }
 import ./hardware { FittedMachine, Part }
 import ./labels { Code }
-import ./state { State }
+import ./state { Stamp, State }
 import ./status { counts_for, is_done_by, is_open, is_remedy_for }
 import ./suspects { descends, has_all_replaced, is_suspect_for }
 import ./targets { is_hit, Target }
 
 // What a reading's first page was worked out from. `machines` is a hash of just the list's own, so
-// a cursor says nothing of anyone else's.
-pub data Start { edition: Size, machines: [u8; 32] }
+// a cursor says nothing of anyone else's. A cursor from before there were stamps has none.
+pub data Start { edition: Size, machines: [u8; 32], stamp: Stamp? = none }
 Start is Bytes
 
 // `last` is the number of the last bulletin that the reading has given.
@@ -45,11 +45,14 @@ pub fn start_of(state: State, fleet: Fleet, from: Cursor?) -> Start {
   claim if succeeds { result == start_at(state, fleet.machines, from) }
 
   machines = fingerprint(state, fleet.machines)
-  start = from?.start else return Start { edition: state.edition, machines }
+  start = from?.start
+    else return Start { edition: state.edition, machines, stamp: state.stamps.get(state.edition) }
 
-  // A cursor can be from a later edition if the data has been restored from a backup.
+  // If a backup has been restored, the cursor's edition may be lost, and another have its number.
   if start.machines != machines
       or start.edition > state.edition
+      or start.stamp is none
+      or start.stamp != state.stamps.get(start.edition)
       or has_news(state, fleet, start.edition) {
     fail error.conflict(
       "The list has changed since its first page. Start again without `from`.",
@@ -61,14 +64,23 @@ pub fn start_of(state: State, fleet: Fleet, from: Cursor?) -> Start {
 }
 
 pub spec fn start_at(state: State, machines: [FittedMachine], from: Cursor?) -> Start {
-  from?.start else Start { edition: state.edition, machines: fingerprint(state, machines) }
+  from?.start else Start {
+    edition: state.edition,
+    machines: fingerprint(state, machines),
+    stamp: state.stamps.row(state.edition),
+  }
 }
 
 pub spec fn may_go_on(state: State, machines: [FittedMachine], from: Cursor?) -> Bool {
   start = from?.start else return true
   start.machines == fingerprint(state, machines)
     and start.edition <= state.edition
+    and has_stamp(state, start.edition, start.stamp)
     and has_no_news(state, machines, start.edition)
+}
+
+pub spec fn has_stamp(state: State, edition: Int, stamp: Stamp?) -> Bool {
+  stamp is not none and state.stamps.row(edition) == stamp
 }
 
 fn fingerprint(state: State, machines: [FittedMachine]) -> [u8; 32] {

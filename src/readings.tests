@@ -1,8 +1,17 @@
 // What a reader is told when things change between two pages of a list of bulletins.
 import json
 import tasks
-import server/scenarios { kill, start, TestClient }
-import ./scenes { back_up, draft, hire, restore, shown, sign_up, with_server }
+import server/rules
+import server/saved_state
+import server/scenarios { kill, run_command, start, TestClient }
+import server/store
+import ./labels { Serial }
+import ./main
+import ./samples
+import ./state { Bulletin, Machine, Title }
+import ./scenes {
+  admin_settings, logged_in, back_up, draft, hire, restore, shown, sign_up, with_server,
+}
 
 data People { ann: TestClient, engineer: TestClient, shop: TestClient, registrar: TestClient }
 
@@ -245,4 +254,77 @@ test "a reading doesn't outlast a restore that loses its bulletins, whatever fol
 
     expect_list_changed(people.ann, path, from)
   })
+}
+
+test "a reading outlasts a restart with a full disk" with scenarios {
+  with_server(() => {
+    people = set_up()
+    from = begin(people.ann)
+    scenarios.set_disk_fault(:full, optional: true)
+    start([])
+    expect read_page(people.ann, own_list, from, [1]) is none
+  })
+}
+
+// As much of the data as it takes, from a release that had no stamps.
+type OlderState {
+  machines: store.Table<Serial, Machine> = store.Table(),
+  bulletins: store.Table<Int, Bulletin> = store.Table(),
+}
+
+OlderState is store.Tables
+
+OlderState is saved_state.Stored {
+  fn rules(_before: OlderState, _after: OlderState, edit _tx: saved_state.Tx) {}
+}
+
+// Saves the ARIA SN-1, and three bulletins for it that have this title.
+fn save_older_data(title: Title) {
+  older = saved_state.Database<OlderState>.new()
+  with saved_state.Store = older.open() {
+    older.change(rules.no_caller(), (state, _) => {
+      state.machines.insert(samples.serial("SN-1"), Machine {
+        model: samples.code("ARIA"),
+        owner: none,
+      })
+
+      for number in 1..=3 {
+        state.bulletins.insert(number, Bulletin { ..samples.bulletin(aria), title })
+      }
+    })
+
+    older.close()
+  }
+}
+
+fn older_release(title: Str) -> u8 {
+  save_older_data(title) catch _ { return 1 }
+  0
+}
+
+// Starts the server on that data. `older_release` is given the title as its program's name.
+fn upgrade_from(title: Str) {
+  expect run_command("", program: title).exit_code == 0
+  start([])
+}
+
+test "on data from before there were stamps, a reading outlasts a restart but not a restore"
+    with scenarios {
+  scenarios.run(
+    main.main,
+    autostart: false,
+    settings: admin_settings,
+    other_programs: older_release,
+    scene: () => {
+      upgrade_from("Noise")
+      from = begin(logged_in("boss"), machine_list)
+      start([])
+      expect read_page(logged_in("boss"), machine_list, from, [1]) is none
+
+      kill()
+      scenarios.main_host().edit_disk(disk => disk.files.clear())
+      upgrade_from("Smoke")
+      expect_list_changed(logged_in("boss"), machine_list, from)
+    },
+  )
 }

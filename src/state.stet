@@ -122,6 +122,10 @@ pub RemedyIndexes is store.Indexes<(Serial, Int), RemedyRecord> {
   }
 }
 
+// Random bytes that tell an edition from another with the same number, which there can be once a
+// backup has been restored. An id from `tx.new_id()` would also count other people's swaps.
+pub type Stamp = List<u8>
+
 pub type State {
   pub machines: store.Table<Serial, Machine, store.InMemory, MachineIndexes> = store.Table(),
   pub parts: store.Table<Code, PartRecord, store.InMemory, PartIndexes> = store.Table(),
@@ -132,6 +136,7 @@ pub type State {
 
   // Goes up each time that a bulletin is published or withdrawn.
   pub edition: Int = 0,
+  pub stamps: store.Table<Int, Stamp> = store.Table(),
 }
 
 pub State is store.Tables
@@ -245,7 +250,14 @@ pub fn State.last_remedy(self, serial: Serial) -> Int {
 
 pub fn State.new_edition(edit self) -> Int {
   @edition += 1
+  @stamp_edition()
   @edition
+}
+
+pub fn State.is_stamped(self) -> Bool { @stamps.has(@edition) }
+
+pub fn State.stamp_edition(edit self) {
+  if not @is_stamped() { @stamps.insert(@edition, Random.bytes(16)) }
 }
 
 // Registers new parts, in a machine or as spares.
@@ -318,7 +330,8 @@ pub State is saved_state.Stored {
 
   fn rules(before: State, after: State, edit tx: Tx) {
     // A new table won't compile until it's listed here.
-    State { machines: _, parts: _, swaps: _, bulletins: _, remedies: _, edition: _ } = after
+    State { machines: _, parts: _, swaps: _, bulletins: _, remedies: _, edition: _, stamps: _ } =
+      after
 
     nothing_removed =
       tx.keeps_rule("a machine or a part is never removed", changes.remove_nothing(before, after))
@@ -383,6 +396,12 @@ pub State is saved_state.Stored {
       proved require comes_after(after, before)
       proved require if has_all_replaced(before) { has_all_replaced(after) }
     }
+
+    editions_stamped = tx.keeps_rule(
+      "a new edition has a stamp, and no stamp is ever changed",
+      changes.stamp_editions(before, after),
+    )
+    proved require editions_stamped
 
     remedy_rights = tx.keeps_rule(
       "only a shop records or undoes a remedy",

@@ -11,6 +11,7 @@ fn is_allowed(role: Role, make_edit: fn(edit State)) -> Bool {
 // the part P1, and Bo owns SN-2. P0 is a spare. SN-0 has two remedies, and the second is undone.
 fn broken_rule(role: Role, make_edit: fn(edit State)) -> Text? {
   var before = State {}
+  before.stamp_edition()
   own(edit before, 0, none)
   own(edit before, 1, "ann")
   own(edit before, 2, "bo")
@@ -210,10 +211,18 @@ test "a bulletin is published or withdrawn only in a new edition" {
   (edition, latest) = (each(0..=2), each(0..=1))
   expect (edition == 1 and latest == 1) == is_allowed(:engineer, state => {
     state.edition = latest
+    state.stamp_edition()
     state.bulletins.put(number, Bulletin { ..changed, edition })
   })
 
   expect not is_allowed(:engineer, state => { state.edition = -1 })
+}
+
+test "a new edition has a stamp, and no stamp is ever changed" {
+  expect is_allowed(:engineer, state => { _ = state.new_edition() })
+  expect not is_allowed(:engineer, state => { state.edition = 1 })
+  expect not is_allowed(:engineer, state => state.stamps.put(0, [7]))
+  expect not is_allowed(:engineer, state => state.stamps.remove(0))
 }
 
 fn put_remedy(edit state: State, number: Int, take remedy: RemedyRecord) {

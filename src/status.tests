@@ -181,7 +181,7 @@ test "a part that goes out and back ends a reading only if a remedy counted for 
   })
 }
 
-test "a `next` from the release before remedies still works" with scenarios {
+test "a `next` from a release before stamps gets 409, and not 400" with scenarios {
   from = "6202821905e7da0258205adbfe5c02548ef30257def7aaa9738d097498fc" + "c51b6e1bd5386b31c028f1fe"
-  with_server(() => { expect not set_up().has_ended(from) })
+  with_server(() => { expect set_up().has_ended(from) })
 }
