@@ -11,15 +11,17 @@ pub const disk_target = `{"part":{"kind":"DISK","batch":"B7"}}`
 data Part is Json { id: Text, kind: Text = "DISK", batch: Text }
 data Machine is Json { serial: Text, model: Text = "ARIA", owner: Text?, parts: List<Part> }
 
-// Registers ARIAs from SN-0 on. Their disks take the batches in turn.
+// Registers ARIAs from the serial number `first` on. Their disks take the batches in turn.
 pub fn register(
   registrar: web.Client,
   count: Int,
   owner: Text?,
   batches: [Text] = ["B7"],
   disks_each: Int = 100,
+  first: Int = 0,
 ) {
-  _ = tasks.map_index(count, 16, n => {
+  _ = tasks.map_index(count, 16, done => {
+    n = first + done
     parts = List.filled_by(disks_each, i => Part {
       id: "DISK-{n.zero_pad(6)}-{i.zero_pad(3)}",
       batch: batches[(n * disks_each + i) % batches.size],
