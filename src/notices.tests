@@ -1,3 +1,4 @@
+import sim
 import tasks
 import server/scenarios { TestClient }
 import ./large
@@ -301,4 +302,33 @@ test "however revisions pile up, a page doesn't hold all their targets" {
   large.add_revisions(edit state, each(large.Revisions.all), 100)
   for number in 2..101 { large.remedy_all(edit state, number) }
   expect cheap_page(state).is_empty()
+}
+
+// What it takes to read Ann's list of 200 bulletins for ARIAs to its end. Allocations stand in for
+// time, since they're the same on every run.
+fn cost_of_list(take state: State) -> Int {
+  for _ in 0..200 { large.publish(edit state, `[{"model":"ARIA"}]`) }
+  var from: Cursor? = none, listed = 0
+  cost = sim.bytes_allocated(
+    () => loop {
+      page = page_of(state, Fleet(state.owned_by("ann")), from, 200)
+      listed += page.bulletins.size
+      from = page.next else break
+    }
+  )
+
+  expect listed == 200
+  cost
+}
+
+test "whatever a fleet has had fitted or remedied, a long list costs at most three times as much" {
+  set_time_limit(120s)
+  machines = each(100, 1_000)
+  (disks_each, remedies) = each((10, 0), (100, 0), (0, 100))
+  var state = large.register(machines, disks_each: disks_each)
+  for _ in 0..remedies {
+    large.remedy_all(edit state, large.publish(edit state, `[{"model":"ARIA"}]`))
+  }
+
+  expect cost_of_list(state) <= 3 * cost_of_list(large.register(machines, disks_each: 0))
 }
