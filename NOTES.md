@@ -85,6 +85,8 @@
   and staff may own machines too.
 - In an owner's list, a bulletin's machines are all on one page, which at the limits below is over
   400 MB, and takes about 2 GB of memory to make. A page of `/my/bulletins` may take up to five minutes.
+- A page of bulletins ends early at about 1 MiB of memory, or at 256 bytes for each of its machines'
+  parts and remedies if that's more, up to 256 MiB. For the largest fleet, such a reply is about 90 MB.
 - If several of a bulletin's ranges hit a machine, its reason gives the first.
 - Someone else's machine gets 404, whatever its `from`, and even if it was the caller's when the
   reading began. A member who leaves gives up their machines, which stay registered.

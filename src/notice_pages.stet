@@ -7,7 +7,12 @@ pub data Page { bulletins: List<Notice>, next: Cursor? }
 Page is Json { writes_null = true }
 
 // A page ends before its notices take more memory than this, though it always has room for one.
-const max_page_bytes = 1 << 20
+// Each page has to go through all of the fleet's parts and remedies, so a fleet that has many gets
+// larger pages. Otherwise a long list would spend most of its time on those, over and over.
+fn max_page_bytes(state: State, fleet: Fleet) -> Int {
+  rows = fleet.machines.sum(one => one.parts.size + state.remedies.count_under(one.serial))
+  (256 * rows).clamp(1 << 20, 256 << 20)
+}
 
 fn page_of(state: State, fleet: Fleet, from: Cursor?, limit: PageSize) -> Page {
   claim succeeds == may_go_on(state, fleet.machines, from)
@@ -19,6 +24,7 @@ fn page_of(state: State, fleet: Fleet, from: Cursor?, limit: PageSize) -> Page {
   claim if succeeds { result.bulletins.size <= limit }
 
   start = readings.start_of(state, fleet, from)
+  max_bytes = max_page_bytes(state, fleet)
   var bulletins = List<Notice>(), bytes = 0
   for row in state.bulletins.all().before(from?.last).reversed() {
     invariant are_listed(bulletins, state, fleet.machines, from)
@@ -39,7 +45,7 @@ fn page_of(state: State, fleet: Fleet, from: Cursor?, limit: PageSize) -> Page {
     prove follows(found.number, from)
     prove every shown in bulletins { shown.number > found.number }
     bytes += found.rough_bytes()
-    if bulletins.last() is some(last) and (bulletins.size == limit or bytes > max_page_bytes) {
+    if bulletins.last() is some(last) and (bulletins.size == limit or bytes > max_bytes) {
       return Page { bulletins, next: Cursor { last: last.number, start } }
     }
 
