@@ -1,6 +1,6 @@
 #!/bin/sh
 # Runs the scripts in this folder, or those that are named, as `stet test --scripts` runs the ones
-# in test/. Run it from the project's top. They take minutes, and about 8 GB of memory.
+# in test/. Run it from the project's top. They take minutes, and about 4 GB of memory.
 set -e
 stet build
 export PROGRAM="${PROGRAM:-$PWD/tmp/main}" PORT="${PORT:-8090}"
