@@ -57,7 +57,6 @@ pub fn in_force(state: State, number: Int, fleet: Fleet) -> List<InForce> {
   is_replaced = are_replaced(state, number, fleet)
   var affected = List<InForce>()
   for at, machine in fleet.machines {
-    invariant affected.all_distinct(found => found.machine.serial)
     invariant every found in affected {
       0 <= found.at < at and fleet.machines[found.at] == found.machine
     }
@@ -100,7 +99,6 @@ fn are_replaced(state: State, number: Int, fleet: Fleet) -> List<Bool> {
   // There's no limit on replacements, so only one's targets are held at a time.
   var marks = List.filled(fleet.machines.size, false)
   for done, newer in newer_ones {
-    invariant marks.size == fleet.machines.size
     invariant every at, machine in fleet.machines {
       marks[at] == any earlier in newer_ones[..done] { covers(state, earlier, machine) }
     }

@@ -133,13 +133,6 @@ fn answers_for(ids: [Code], recorded: Int, machine: FittedMachine, marks: [Bool]
   var next = 0
   for at, part in machine.parts {
     invariant 0 <= next <= ids.size
-    invariant every i in 0..at {
-      if marks[i] {
-        ids.has(machine.parts[i].id)
-          and machine.fitted_after.get(i) is some(after)
-          and after < recorded
-      }
-    }
 
     if not marks[at] { continue }
     if machine.fitted_after[at] >= recorded { return false }

@@ -38,7 +38,6 @@ pub fn marks_for(state: State, number: Int, fleet: Fleet) -> List<List<Bool>> {
   var marks = List<List<Bool>>()
   for at, machine in fleet.machines {
     invariant marks.size == at
-    invariant every i in 0..at { are_suspects(marks[i], state, number, fleet.machines[i]) }
 
     prove every part: Part {
       reaches(reach, Batch { kind: part.kind, batch: part.batch }, at)
