@@ -1,26 +1,29 @@
 // Each scene is played with and without a secret. Bo, and a caller who isn't signed in, have to get
 // the same replies from every route in both.
-import server/scenarios { anonymous, TestClient }
-import server/two_worlds
-import ./scenes { draft, hire, sign_up, with_server }
+import server/scenarios { anonymous, Reply, TestClient }
+import server/two_worlds { Worlds }
+import ./people { People }
+import ./scenes { sign_up, with_server }
 
-data People {
-  ann: TestClient,
-  outsiders: List<TestClient>,
-  registrar: TestClient,
-  shop: TestClient,
+fn People.outsiders(self) -> List<TestClient> { [@bo, anonymous()] }
+
+// Takes this step in one world only. Ann may know of it.
+fn People.secretly(self, edit worlds: Worlds, step: fn() -> Reply) {
+  _ = worlds.secretly(@ann, @outsiders(), step)
+}
+
+// Takes one of these steps in each world. Ann may know which.
+fn People.secretly_either(self, edit worlds: Worlds, one: fn() -> Reply, other: fn() -> Reply) {
+  _ = worlds.secretly_either(@ann, @outsiders(), one, other)
 }
 
 // Ann owns SN-1, Bo SN-2 and Cy SN-3. Each has a fan of the same number, such as P1 from B1. Ann's
 // list and Bo's have two pages, and the others' bulletins lie between and after his. Both have read
 // a first page before the secret, and the outsiders try each `next` after it.
-fn set_up(edit worlds: two_worlds.Worlds) -> People {
-  (ann, bo, _) = (sign_up("ann"), sign_up("bo"), sign_up("cy"))
-  (registrar, engineer) = (hire("rita", "registrar"), hire("eve", "engineer"))
-  new =
-    `{"serial":"SN-#","model":"ARIA","owner":"@","parts":[{"id":"P#","kind":"FAN","batch":"B#"}]}`
+fn set_up(edit worlds: Worlds) -> People {
+  (people, _) = (People(), sign_up("cy"))
   for (number, owner) in [("1", "ann"), ("2", "bo"), ("3", "cy")] {
-    expect registrar.post("/machines", new.replace("#", number).replace("@", owner)).status() == 201
+    people.register("SN-{number}", "ARIA", owner, [("P{number}", "FAN", "B{number}")])
     worlds.also_get([
       "/machines/SN-{number}",
       "/machines/SN-{number}/bulletins",
@@ -30,18 +33,17 @@ fn set_up(edit worlds: two_worlds.Worlds) -> People {
   }
 
   for batch in ["B1", "B3", "B2", "B1", "B2"] {
-    targets = `[{"part":{"kind":"FAN","batch":"@"}}]`.replace("@", batch)
-    expect engineer.post("/bulletins", draft(targets)).status() == 201
+    people.publish(`[{"part":{"kind":"FAN","batch":"@"}}]`.replace("@", batch))
   }
 
   worlds.also_get(["/my/bulletins?limit=1", "/my/bulletins?limit=2", "/my/machines?limit=1"])
-  for reader in [ann, bo] {
+  for reader in [people.ann, people.bo] {
     from = reader.get("/my/bulletins?limit=1").text_at("next")
     lists = ["/my/bulletins", "/machines/SN-1/bulletins", "/machines/SN-2/bulletins"]
     worlds.also_get(lists.map(path => "{path}?from={from}"))
   }
 
-  People { ann, outsiders: [bo, anonymous()], registrar, shop: hire("sam", "shop") }
+  people
 }
 
 test "no other customer can tell that Ann's machine was sold, given up or corrected"
@@ -49,20 +51,19 @@ test "no other customer can tell that Ann's machine was sold, given up or correc
   set_time_limit(120s)
   change = each(`{"owner":"cy"}`, `{"owner":null}`, `{"model":"BRIO"}`)
   two_worlds.run(with_server, worlds => {
-    People { ann, outsiders, registrar, .. } = set_up(edit worlds)
-    _ = worlds.secretly(ann, outsiders, () => registrar.patch("/machines/SN-1", change))
+    people = set_up(edit worlds)
+    people.secretly(edit worlds, () => people.registrar.patch("/machines/SN-1", change))
   })
 }
 
 test "a seller can't tell who bought their machine" with scenarios {
   set_time_limit(120s)
   two_worlds.run(with_server, worlds => {
-    People { ann, outsiders, registrar, .. } = set_up(edit worlds)
-    _ = worlds.secretly_either(
-      ann,
-      outsiders,
-      () => registrar.patch("/machines/SN-2", `{"owner":"ann"}`),
-      () => registrar.patch("/machines/SN-2", `{"owner":"cy"}`),
+    people = set_up(edit worlds)
+    people.secretly_either(
+      edit worlds,
+      () => people.registrar.patch("/machines/SN-2", `{"owner":"ann"}`),
+      () => people.registrar.patch("/machines/SN-2", `{"owner":"cy"}`),
     )
   })
 }
@@ -70,31 +71,30 @@ test "a seller can't tell who bought their machine" with scenarios {
 test "a seller can't tell that their old machine was repaired" with scenarios {
   set_time_limit(120s)
   two_worlds.run(with_server, worlds => {
-    People { ann, outsiders, registrar, shop } = set_up(edit worlds)
-    expect registrar.patch("/machines/SN-2", `{"owner":"ann"}`).status() == 200
-    _ = worlds.secretly(ann, outsiders, () => shop.post("/machines/SN-2/swaps", `{"removed":"P2"}`))
+    people = set_up(edit worlds)
+    people.sell("SN-2", "ann")
+    people.secretly(edit worlds, () => people.swap("SN-2", `{"removed":"P2"}`))
   })
 }
 
 test "no other customer can tell that a part went from Cy's machine to Ann's" with scenarios {
   set_time_limit(120s)
   two_worlds.run(with_server, worlds => {
-    People { ann, outsiders, shop, .. } = set_up(edit worlds)
+    people = set_up(edit worlds)
     swap = `{"removed":"P1","installed":"P3","donor":"SN-3"}`
-    _ = worlds.secretly(ann, outsiders, () => shop.post("/machines/SN-1/swaps", swap))
+    people.secretly(edit worlds, () => people.swap("SN-1", swap))
   })
 }
 
 test "a donor's owner can't tell whose machine their part went to" with scenarios {
   set_time_limit(120s)
   two_worlds.run(with_server, worlds => {
-    People { ann, outsiders, shop, .. } = set_up(edit worlds)
+    people = set_up(edit worlds)
     swap = `{"installed":"P2","donor":"SN-2"}`
-    _ = worlds.secretly_either(
-      ann,
-      outsiders,
-      () => shop.post("/machines/SN-1/swaps", swap),
-      () => shop.post("/machines/SN-3/swaps", swap),
+    people.secretly_either(
+      edit worlds,
+      () => people.swap("SN-1", swap),
+      () => people.swap("SN-3", swap),
     )
   })
 }
@@ -102,12 +102,11 @@ test "a donor's owner can't tell whose machine their part went to" with scenario
 test "a donor's owner can't tell that their part went into a machine at all" with scenarios {
   set_time_limit(120s)
   two_worlds.run(with_server, worlds => {
-    People { ann, outsiders, shop, .. } = set_up(edit worlds)
-    _ = worlds.secretly_either(
-      ann,
-      outsiders,
-      () => shop.post("/machines/SN-1/swaps", `{"removed":"P1","installed":"P2","donor":"SN-2"}`),
-      () => shop.post("/machines/SN-2/swaps", `{"removed":"P2"}`),
+    people = set_up(edit worlds)
+    people.secretly_either(
+      edit worlds,
+      () => people.swap("SN-1", `{"removed":"P1","installed":"P2","donor":"SN-2"}`),
+      () => people.swap("SN-2", `{"removed":"P2"}`),
     )
   })
 }
@@ -117,35 +116,33 @@ test "a donor's owner can't tell that their part went into a machine at all" wit
 test "the `next` of a history doesn't count other machines' swaps" with scenarios {
   set_time_limit(120s)
   two_worlds.run(with_server, worlds => {
-    People { ann, outsiders, shop, .. } = set_up(edit worlds)
+    people = set_up(edit worlds)
     scenarios.move_clock(-1m)
-    _ = worlds.secretly(ann, outsiders, () => shop.post("/machines/SN-1/swaps", `{"removed":"P1"}`))
-    for swap in [`{"removed":"P2"}`, `{"installed":"P2"}`] {
-      expect shop.post("/machines/SN-2/swaps", swap).status() == 201
-    }
+    people.secretly(edit worlds, () => people.swap("SN-1", `{"removed":"P1"}`))
+    for swap in [`{"removed":"P2"}`, `{"installed":"P2"}`] { people.swap("SN-2", swap) }
 
     worlds.also_get(["/machines/SN-2/swaps?limit=1"])
   })
 }
 
 // Fits the spare P4 in the donor, and then moves it to Bo's machine.
-fn pass_through(shop: TestClient, donor: Str) -> scenarios.Reply {
-  expect shop.post("/machines/{donor}/swaps", `{"installed":"P4"}`).status() == 201
+fn pass_through(people: People, donor: Str) -> Reply {
+  people.swap(donor, `{"installed":"P4"}`)
   swap = `{"installed":"P4","donor":"@"}`.replace("@", donor)
-  expect shop.post("/machines/SN-2/swaps", swap).status() == 201
-  shop.get("/machines/SN-2/swaps")
+  people.swap("SN-2", swap)
+  people.shop.get("/machines/SN-2/swaps")
 }
 
 test "whoever gets a part can't tell whose machine it came from" with scenarios {
   set_time_limit(120s)
   two_worlds.run(with_server, worlds => {
-    People { outsiders, shop, .. } = set_up(edit worlds)
-    expect shop.post("/parts", `{"id":"P4","kind":"FAN","batch":"B1"}`).status() == 201
+    people = set_up(edit worlds)
+    people.add_spare("P4", "FAN", "B1")
     _ = worlds.secretly_either(
-      shop,
-      outsiders,
-      () => pass_through(shop, "SN-1"),
-      () => pass_through(shop, "SN-3"),
+      people.shop,
+      people.outsiders(),
+      () => pass_through(people, "SN-1"),
+      () => pass_through(people, "SN-3"),
     )
   })
 }
@@ -155,12 +152,12 @@ test "no other customer can tell that a remedy was recorded or undone on Ann's m
   set_time_limit(120s)
   (path, body) = each(("remedies", `{"bulletin":4}`), ("remedies/1/undo", ""))
   two_worlds.run(with_server, worlds => {
-    People { ann, outsiders, shop, .. } = set_up(edit worlds)
-    expect shop.post("/machines/SN-1/remedies", `{"bulletin":1}`).status() == 201
-    _ = worlds.secretly(ann, outsiders, () => shop.post("/machines/SN-1/{path}", body))
+    people = set_up(edit worlds)
+    people.record(1, "SN-1")
+    people.secretly(edit worlds, () => people.shop.post("/machines/SN-1/{path}", body))
 
     // A remedy's number would give the secret away, if all machines shared one count.
-    expect shop.post("/machines/SN-2/remedies", `{"bulletin":3}`).status() == 201
+    people.record(3, "SN-2")
   })
 }
 
@@ -168,14 +165,10 @@ test "neither a seller nor whoever gets a part can tell that its machine had a r
     with scenarios {
   set_time_limit(120s)
   two_worlds.run(with_server, worlds => {
-    People { ann, outsiders, registrar, shop } = set_up(edit worlds)
-    expect registrar.patch("/machines/SN-2", `{"owner":"ann"}`).status() == 200
-    expect registrar.patch("/machines/SN-3", `{"owner":"bo"}`).status() == 200
-    _ = worlds.secretly(
-      ann,
-      outsiders,
-      () => shop.post("/machines/SN-2/remedies", `{"bulletin":3}`),
-    )
-    expect shop.post("/machines/SN-3/swaps", `{"installed":"P2","donor":"SN-2"}`).status() == 201
+    people = set_up(edit worlds)
+    people.sell("SN-2", "ann")
+    people.sell("SN-3", "bo")
+    people.secretly(edit worlds, () => people.record(3, "SN-2"))
+    people.swap("SN-3", `{"installed":"P2","donor":"SN-2"}`)
   })
 }

@@ -2,8 +2,10 @@ import json
 import tasks
 import server/scenarios { kill, start, TestClient }
 import ./large
+import ./people { People }
+import ./samples { aria }
 import ./scenes { logged_in, with_server }
-import ./workshop { aria, People, set_up }
+import ./workshop { set_up }
 
 // Each page of a campaign's list, as its machines and their statuses.
 fn pages_of(client: TestClient, number: Int, query: Str = "limit=50") -> List<List<Text>> {
@@ -100,7 +102,7 @@ test "a campaign's pages are filled past other machines, whatever their limit" w
     for n in 80..140 {
       is_hit = n < 90 or n % 13 == 0
       model = if is_hit { "CORO" } else { "BRIO" }
-      people.register(json.object().put("serial", "X{n}").put("model", model).finish())
+      people.register("X{n}", model)
       if is_hit { expected.push("X{n} open") }
     }
 

@@ -4,7 +4,8 @@
 // server's code.
 import json
 import server/scenarios { kill, start, TestClient }
-import ./scenes { back_up, hire, restore, sign_up, with_server }
+import ./people { People, try_record }
+import ./scenes { back_up, restore, with_server }
 
 // The numbers sort one way as numbers and another as text. The rows are in the order of a reply.
 table Computer | serial: Str | number: Int | model: Str {
@@ -22,6 +23,13 @@ table Piece | kind: Str | batch: Str {
 }
 
 type Owner = ann | bo
+
+fn People.client(self, owner: Owner) -> TestClient {
+  match owner {
+    :ann => @ann
+    :bo => @bo
+  }
+}
 
 data Span { one_end: Computer, other_end: Computer }
 
@@ -306,17 +314,7 @@ fn target_json(aim: Aim) -> Text {
   target.finish()
 }
 
-data Staff { registrar: TestClient, shop: TestClient, engineer: TestClient }
-
-fn hire_staff() -> Staff {
-  Staff {
-    registrar: hire("rita", "registrar"),
-    shop: hire("sam", "shop"),
-    engineer: hire("eve", "engineer"),
-  }
-}
-
-fn World.publish(edit self, staff: Staff, take aims: List<Aim>, backs: [Int]) {
+fn World.publish(edit self, people: People, take aims: List<Aim>, backs: [Int]) {
   replaces = @picks(backs)
   number = @bulletins.size + 1
   title = "T{number}.{@restores}"
@@ -325,13 +323,12 @@ fn World.publish(edit self, staff: Staff, take aims: List<Aim>, backs: [Int]) {
     .replace("#", "{number}")
     .replace("@", aims.map(aim => target_json(aim)).join(","))
     .replace("%", json.encode(replaces))
-  expect staff.engineer.post("/bulletins", body).int_at("number") == number
+  expect people.engineer.post("/bulletins", body).int_at("number") == number
   @bulletins.push(Published { title, aims, replaces })
 }
 
-fn World.remedy(edit self, staff: Staff, bulletin: Int, computer: Computer) {
-  body = json.object().put("bulletin", bulletin).finish()
-  reply = staff.shop.post("/machines/{computer.serial}/remedies", body)
+fn World.remedy(edit self, people: People, bulletin: Int, computer: Computer) {
+  reply = try_record(people.shop, bulletin, computer.serial)
   if not @is_in_force(bulletin, computer) {
     expect reply.status() == 409 and reply.text_at("error") == "not_in_force"
   } else if @is_done(bulletin, computer) {
@@ -360,13 +357,13 @@ fn World.move(edit self, piece: Piece, place: Computer?) {
   @places[Int(piece)] = place
 }
 
-fn World.swap(edit self, staff: Staff, computer: Computer, removed: Piece?, installed: Piece?) {
+fn World.swap(edit self, people: People, computer: Computer, removed: Piece?, installed: Piece?) {
   donor: Computer? = if installed is some(piece) { @places[Int(piece)] } else { none }
   var body = json.object()
   if removed is some(piece) { body = body.put("removed", piece.name) }
   if installed is some(piece) { body = body.put("installed", piece.name) }
   if donor is some(source) { body = body.put("donor", source.serial) }
-  reply = staff.shop.post("/machines/{computer.serial}/swaps", body.finish())
+  reply = people.shop.post("/machines/{computer.serial}/swaps", body.finish())
   expect reply.status() == if donor == some(computer) { 400 } else { 201 }
   if donor == some(computer) { return }
 
@@ -389,45 +386,41 @@ fn World.swap(edit self, staff: Staff, computer: Computer, removed: Piece?, inst
   }
 }
 
-fn World.apply(edit self, staff: Staff, step: Step) {
+fn World.apply(edit self, people: People, step: Step) {
   match step {
-    :publish(aim) => @publish(staff, [aim], [])
-    :replace(back, aim) => @publish(staff, [aim], [back])
-    :replace_two(back, first, second) => @publish(staff, [first, second], [back, back + 1])
+    :publish(aim) => @publish(people, [aim], [])
+    :replace(back, aim) => @publish(people, [aim], [back])
+    :replace_two(back, first, second) => @publish(people, [first, second], [back, back + 1])
     :withdraw(back) => for number in @picks([back]) {
-      expect staff.engineer.post("/bulletins/{number}/withdraw", "").status() == 200
+      people.withdraw(number)
       @bulletins[number - 1].is_withdrawn = true
     }
-    :install(piece, computer) => @swap(staff, computer, none, piece)
+    :install(piece, computer) => @swap(people, computer, none, piece)
     :remove(piece) => if @places[Int(piece)] is some(computer) {
-      @swap(staff, computer, piece, none)
+      @swap(people, computer, piece, none)
     }
     :exchange(removed, installed) => if @places[Int(removed)] is some(computer) {
-      @swap(staff, computer, removed, installed)
+      @swap(people, computer, removed, installed)
     }
     :sell(computer, owner) => {
-      sale = json.object().put("owner", owner.name).finish()
-      expect staff.registrar.patch("/machines/{computer.serial}", sale).status() == 200
+      people.sell(computer.serial, owner.name)
       @owners[Int(computer)] = owner
     }
     :correct_part(piece, like) => {
-      correction = json.object().put("kind", like.kind).put("batch", like.batch).finish()
-      expect staff.registrar.put("/parts/{piece.name}", correction).status() == 200
+      people.correct_part(piece.name, like.kind, like.batch)
       @batches[Int(piece)] = like
     }
     :correct_model(computer, like) => {
-      correction = json.object().put("model", like.model).finish()
-      expect staff.registrar.patch("/machines/{computer.serial}", correction).status() == 200
+      people.change(computer.serial, json.object().put("model", like.model).finish())
       @models[Int(computer)] = like
     }
     :remedy(back) => for number in @picks([back]) {
-      for computer in Computer.all { @remedy(staff, number, computer) }
+      for computer in Computer.all { @remedy(people, number, computer) }
     }
-    :remedy_all(computer) => for number in 1..=@bulletins.size { @remedy(staff, number, computer) }
+    :remedy_all(computer) => for number in 1..=@bulletins.size { @remedy(people, number, computer) }
     :undo(back) => if back < @remedies.size {
       edit remedy = @remedies[@remedies.size - 1 - back]
-      path = "/machines/{remedy.computer.serial}/remedies/{remedy.number}/undo"
-      expect staff.shop.post(path, "").status() == 200
+      people.undo(remedy.computer.serial, remedy.number)
       remedy.is_undone = true
     }
     :crash => {
@@ -438,18 +431,13 @@ fn World.apply(edit self, staff: Staff, step: Step) {
 }
 
 // Ann owns every computer but the last, and each has one piece.
-fn set_up(staff: Staff) -> World {
+fn set_up(people: People) -> World {
   var world = World { owners: [:ann, :ann, :ann, :bo], places: [none, none, none, none] }
   for at, computer in Computer.all {
     piece = Piece.all[at]
-    machine = json.object()
-      .put("serial", computer.serial)
-      .put("model", computer.model)
-      .put("owner", world.owners[at].name)
-    part = json.object().put("id", piece.name).put("kind", piece.kind).put("batch", piece.batch)
-    expect staff.registrar.post("/machines", machine.finish()).status() == 201
-    expect staff.registrar.post("/parts", part.finish()).status() == 201
-    world.apply(staff, :install(piece, computer))
+    people.register(computer.serial, computer.model, world.owners[at].name)
+    people.add_spare(piece.name, piece.kind, piece.batch)
+    world.apply(people, :install(piece, computer))
   }
 
   world
@@ -457,17 +445,16 @@ fn set_up(staff: Staff) -> World {
 
 fn play(steps: [Step]) {
   with_server(() => {
-    owners = Owner.all.map(owner => sign_up(owner.name))
-    staff = hire_staff()
-    var world = set_up(staff)
+    people = People()
+    var world = set_up(people)
     for step in steps {
-      world.apply(staff, step)
-      for owner in Owner.all { world.compare(owner, owners[Int(owner)]) }
-      for number in 1..=world.bulletins.size { world.compare_campaign(number, staff.engineer) }
+      world.apply(people, step)
+      for owner in Owner.all { world.compare(owner, people.client(owner)) }
+      for number in 1..=world.bulletins.size { world.compare_campaign(number, people.engineer) }
     }
 
     for computer in Computer.all {
-      expect swaps_read(staff.engineer, computer) == world.history(computer, Computer.all)
+      expect swaps_read(people.engineer, computer) == world.history(computer, Computer.all)
     }
   })
 }
@@ -580,13 +567,13 @@ fn World.read_on(self, edit reading: Reading, client: TestClient, limit: Int) ->
 }
 
 // Begins a reading of each list that has more than one bulletin.
-fn World.begin_readings(self, clients: [TestClient]) -> List<Reading> {
+fn World.begin_readings(self, people: People) -> List<Reading> {
   var readings = List<Reading>()
   lists: List<(Owner, Computer?)> = [(:ann, none), (:bo, none)]
   for (owner, computer) in lists + Computer.all.map(one => (@owners[Int(one)], some(one))) {
     var reading = Reading { owner, computer, list: @expected(@computers_of(owner, computer)) }
     if reading.list.size <= 1 { continue }
-    expect @read_on(edit reading, clients[Int(owner)], limit: 1)
+    expect @read_on(edit reading, people.client(owner), limit: 1)
     readings.push(reading)
   }
 
@@ -604,15 +591,15 @@ test "a reading gives its list as it stood at the first page, or ends for a chan
 ) with scenarios {
   set_time_limit(120s)
   with_server(() => {
-    (clients, staff) = (Owner.all.map(owner => sign_up(owner.name)), hire_staff())
-    var world = set_up(staff), readings = List<Reading>()
-    for like in Computer.all { world.apply(staff, :publish(:model(like))) }
-    for like in Piece.all { world.apply(staff, :publish(:batch(like))) }
+    people = People()
+    var world = set_up(people), readings = List<Reading>()
+    for like in Computer.all { world.apply(people, :publish(:model(like))) }
+    for like in Piece.all { world.apply(people, :publish(:batch(like))) }
     for gap in gaps {
-      readings.append(world.begin_readings(clients))
+      readings.append(world.begin_readings(people))
       for step in gap.steps {
         before = copy world
-        world.apply(staff, step)
+        world.apply(people, step)
         for edit reading in readings {
           if world.concerning(reading) != before.concerning(reading) { reading.may_end = true }
         }
@@ -620,7 +607,7 @@ test "a reading gives its list as it stood at the first page, or ends for a chan
 
       var going_on = List<Reading>()
       for edit reading in readings {
-        client = clients[Int(reading.owner)]
+        client = people.client(reading.owner)
         if world.read_on(edit reading, client, gap.limit) { going_on.push(reading) }
       }
 
@@ -634,19 +621,19 @@ test "a reading gives its list as it stood at the first page, or ends for a chan
 // given has to be from a list that's the same as at its first.
 fn play_restore(lost: [Step], since: [Step]) {
   with_server(() => {
-    (clients, staff) = (Owner.all.map(owner => sign_up(owner.name)), hire_staff())
-    var world = set_up(staff)
-    for like in Piece.all { world.apply(staff, :publish(:batch(like))) }
+    people = People()
+    var world = set_up(people)
+    for like in Piece.all { world.apply(people, :publish(:batch(like))) }
     (backup, backed_up) = (back_up(), copy world)
-    for step in lost { world.apply(staff, step) }
-    var readings = world.begin_readings(clients).map(one => Reading { ..one, may_end: true })
+    for step in lost { world.apply(people, step) }
+    var readings = world.begin_readings(people).map(one => Reading { ..one, may_end: true })
 
     restore(backup)
     world = World { ..backed_up, restores: 1 }
     for done in 0..=since.size {
-      if done > 0 { world.apply(staff, since[done - 1]) }
+      if done > 0 { world.apply(people, since[done - 1]) }
       for edit reading in readings {
-        _ = world.read_on(edit reading, clients[Int(reading.owner)], limit: 1)
+        _ = world.read_on(edit reading, people.client(reading.owner), limit: 1)
       }
     }
   })

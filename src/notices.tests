@@ -2,41 +2,18 @@ import sim
 import tasks
 import server/scenarios { TestClient }
 import ./large
-import ./samples
-import ./scenes { draft, hire, shown, sign_up, with_server }
-
-data People {
-  ann: TestClient,
-  bo: TestClient,
-  engineer: TestClient,
-  shop: TestClient,
-  registrar: TestClient,
-}
+import ./people { People }
+import ./samples { aria }
+import ./scenes { draft, shown, with_server }
 
 // Ann owns the ARIAs SN-9 and SN-10, and Bo owns the BRIO SN-11. Each has a fan with an id and a
 // batch of the same number, such as P9 from B9.
 fn set_up() -> People {
-  (ann, bo, registrar) = (sign_up("ann"), sign_up("bo"), hire("rita", "registrar"))
-  for (number, model, owner) in [
-    ("9", "ARIA", "ann"),
-    ("10", "ARIA", "ann"),
-    ("11", "BRIO", "bo"),
-  ] {
-    machine =
-      `{"serial":"SN-#","model":"%","owner":"@","parts":[{"id":"P#","kind":"FAN","batch":"B#"}]}`
-    body = machine.replace("#", number).replace("%", model).replace("@", owner)
-    expect registrar.post("/machines", body).status() == 201
-  }
-
-  People { ann, bo, engineer: hire("eve", "engineer"), shop: hire("sam", "shop"), registrar }
-}
-
-fn People.publish(self, targets: Str, replaces: [Int] = []) {
-  expect @engineer.post("/bulletins", draft(targets, replaces)).status() == 201
-}
-
-fn People.swap(self, serial: Str, swap: Str) {
-  expect @shop.post("/machines/{serial}/swaps", swap).status() == 201
+  people = People()
+  people.register("SN-9", "ARIA", "ann", [("P9", "FAN", "B9")])
+  people.register("SN-10", "ARIA", "ann", [("P10", "FAN", "B10")])
+  people.register("SN-11", "BRIO", "bo", [("P11", "FAN", "B11")])
+  people
 }
 
 const fan_9 = `[{"part":{"kind":"FAN","batch":"B9"}}]`
@@ -45,7 +22,7 @@ test "an owner is shown only their own bulletins, with the machines and the reas
     with scenarios {
   with_server(() => {
     people = set_up()
-    people.publish(`[{"model":"ARIA"}]`)
+    people.publish(aria)
     people.publish(`[{"model":"CORO"}]`)
     people.publish(`[{"serials":{"from":"SN-10","to":"SN-11"}}]`)
     expect shown(people.ann) == ["3: SN-10", "1: SN-9 SN-10"]
@@ -62,7 +39,7 @@ test "an owner is shown only their own bulletins, with the machines and the reas
 test "one machine's bulletins are shown to its owner and to staff" with scenarios {
   with_server(() => {
     people = set_up()
-    people.publish(`[{"model":"ARIA"}]`)
+    people.publish(aria)
     expect shown(people.ann, "/machines/SN-9/bulletins") == ["1: SN-9"]
     expect shown(people.shop, "/machines/SN-9/bulletins") == ["1: SN-9"]
     expect people.bo.get("/machines/SN-9/bulletins").status() == 404
@@ -91,7 +68,7 @@ test "a machine's bulletins go with it when it's sold" with scenarios {
   with_server(() => {
     people = set_up()
     people.publish(fan_9)
-    expect people.registrar.patch("/machines/SN-9", `{"owner":"bo"}`).status() == 200
+    people.sell("SN-9", "bo")
     expect shown(people.ann).is_empty() and shown(people.bo) == ["1: SN-9"]
   })
 }
@@ -123,7 +100,7 @@ test "withdrawing a replacement brings back what it replaced" with scenarios {
   with_server(() => {
     people = set_up()
     people.publish(fan_9)
-    people.publish(`[{"model":"ARIA"}]`, replaces: [1])
+    people.publish(aria, replaces: [1])
     expect people.shop.post("/bulletins/2/withdraw", "").status() == 403
     expect shown(people.ann) == ["2: SN-9 SN-10"]
 
@@ -140,7 +117,7 @@ test "each bulletin is shown with its own words and date, and each machine with 
     with scenarios {
   with_server(() => {
     people = set_up()
-    expect people.registrar.patch("/machines/SN-10", `{"model":"CORO"}`).status() == 200
+    people.change("SN-10", `{"model":"CORO"}`)
     body =
       `{"title":"T#","fault":"F#","remedy":"R#","targets":[{"serials":{"from":"9","to":"10"}}]}`
     dates = ["1", "2"].map(number => {
@@ -236,9 +213,7 @@ test "publishing and withdrawing between two pages ends the reading, and a new o
     expect first == [5, 4]
 
     people.publish(fan_9)
-    for number in [4, 2] {
-      expect people.engineer.post("/bulletins/{number}/withdraw", "").status() == 200
-    }
+    for number in [4, 2] { people.withdraw(number) }
 
     expect next is some(cursor) and people.ann.get("/my/bulletins?from={cursor}").status() == 409
     expect pages_of(people.ann, 2) == [[6, 5], [3, 1]]
@@ -307,7 +282,7 @@ test "however revisions pile up, a page doesn't hold all their targets" {
 // What it takes to read Ann's list of 200 bulletins for ARIAs to its end. Allocations stand in for
 // time, since they're the same on every run.
 fn cost_of_list(take state: State) -> Int {
-  for _ in 0..200 { large.publish(edit state, `[{"model":"ARIA"}]`) }
+  for _ in 0..200 { large.publish(edit state, aria) }
   var from: Cursor? = none, listed = 0
   cost = sim.bytes_allocated(
     () => loop {
@@ -327,7 +302,7 @@ test "whatever a fleet has had fitted or remedied, a long list costs at most thr
   (disks_each, remedies) = each((10, 0), (100, 0), (0, 100))
   var state = large.register(machines, disks_each: disks_each)
   for _ in 0..remedies {
-    large.remedy_all(edit state, large.publish(edit state, `[{"model":"ARIA"}]`))
+    large.remedy_all(edit state, large.publish(edit state, aria))
   }
 
   expect cost_of_list(state) <= 3 * cost_of_list(large.register(machines, disks_each: 0))

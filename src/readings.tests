@@ -7,57 +7,23 @@ import server/scenarios { kill, run_command, start, TestClient }
 import server/store
 import ./labels { Serial }
 import ./main
-import ./samples
+import ./people { People }
+import ./samples { aria, brio }
 import ./state { Bulletin, Machine, Title }
-import ./scenes {
-  admin_settings, logged_in, back_up, draft, hire, restore, shown, sign_up, with_server,
-}
-
-data People { ann: TestClient, engineer: TestClient, shop: TestClient, registrar: TestClient }
+import ./scenes { admin_settings, back_up, draft, logged_in, restore, shown, with_server }
 
 const own_list = "/my/bulletins"
 const machine_list = "/machines/SN-1/bulletins"
-const aria = `[{"model":"ARIA"}]`
-const brio = `[{"model":"BRIO"}]`
 
 // Ann owns the ARIA SN-1, and Bo the BRIO SN-2. P1 is a spare fan from batch B7. Bulletins 1, 2 and
 // 3 are aimed at the model ARIA.
 fn set_up() -> People {
-  _ = sign_up("bo")
-  people = People {
-    ann: sign_up("ann"),
-    engineer: hire("eve", "engineer"),
-    shop: hire("sam", "shop"),
-    registrar: hire("rita", "registrar"),
-  }
-
+  people = People()
   people.register("SN-1", "ARIA", "ann")
   people.register("SN-2", "BRIO", "bo")
-  expect people.shop.post("/parts", `{"id":"P1","kind":"FAN","batch":"B7"}`).status() == 201
+  people.add_spare("P1", "FAN", "B7")
   for _ in 0..3 { people.publish(aria) }
   people
-}
-
-fn People.register(self, serial: Str, model: Str, owner: Str) {
-  machine = json.object().put("serial", serial).put("model", model).put("owner", owner)
-  expect @registrar.post("/machines", machine.finish()).status() == 201
-}
-
-fn People.sell(self, serial: Str, owner: Str) {
-  sale = json.object().put("owner", owner).finish()
-  expect @registrar.patch("/machines/{serial}", sale).status() == 200
-}
-
-fn People.install_fan(self, serial: Str) {
-  expect @shop.post("/machines/{serial}/swaps", `{"installed":"P1"}`).status() == 201
-}
-
-fn People.publish(self, targets: Str, replaces: [Int] = []) {
-  expect @engineer.post("/bulletins", draft(targets, replaces)).status() == 201
-}
-
-fn People.withdraw(self, number: Int) {
-  expect @engineer.post("/bulletins/{number}/withdraw", "").status() == 200
 }
 
 data Listed { number: Int }
@@ -101,7 +67,7 @@ test "a reading ends when a swap brings a replacement into force" with scenarios
     people = set_up()
     people.publish(`[{"part":{"kind":"FAN","batch":"B7"}}]`, replaces: [1])
     from = begin(people.ann)
-    people.install_fan("SN-1")
+    people.swap("SN-1", `{"installed":"P1"}`)
     expect_list_changed(people.ann, own_list, from)
     expect shown(people.ann) == ["4: SN-1", "3: SN-1", "2: SN-1"]
   })
@@ -122,7 +88,7 @@ test "a reading outlasts other people's changes, a restart and another limit" wi
   with_server(() => {
     people = set_up()
     from = begin(people.ann)
-    people.install_fan("SN-2")
+    people.swap("SN-2", `{"installed":"P1"}`)
     people.register("SN-3", "BRIO", "bo")
     people.publish(brio, replaces: [1])
     kill()
@@ -223,13 +189,7 @@ test "a page that races a replacement has the older bulletin, or is refused" wit
 test "a reading doesn't outlast a restore that loses its bulletins, whatever follows"
     with scenarios {
   with_server(() => {
-    people = People {
-      ann: sign_up("ann"),
-      engineer: hire("eve", "engineer"),
-      shop: hire("sam", "shop"),
-      registrar: hire("rita", "registrar"),
-    }
-
+    people = People()
     people.register("SN-9", "ARIA", "ann")
     for _ in 0..2 { people.publish(aria) }
     backup = back_up()

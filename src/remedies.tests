@@ -1,7 +1,9 @@
 import tasks
 import server/scenarios { kill, start }
+import ./people { People, try_record }
+import ./samples { aria }
 import ./scenes { hire, logged_in, with_server }
-import ./workshop { People, set_up, try_record }
+import ./workshop { set_up }
 
 test "a remedy is numbered for its machine, has its suspect parts, and outlasts a restart"
     with scenarios {
@@ -11,7 +13,7 @@ test "a remedy is numbered for its machine, has its suspect parts, and outlasts 
     expect ["number", "machine", "bulletin", "parts", "undone_at"].map(name => first.json_at(name))
       == ["1", `"SN-9"`, "1", "[]", "null"]
 
-    swap = people.shop.post("/machines/SN-12/swaps", `{"installed":"D2"}`)
+    swap = people.swap("SN-12", `{"installed":"D2"}`)
     expect first.text_at("recorded_by") == swap.text_at("recorded_by")
     expect first.text_at("at") <= swap.text_at("at")
 
@@ -34,7 +36,7 @@ test "a remedy is refused unless its bulletin is in force for the machine" with 
   with_server(() => {
     people = set_up()
     people.publish(`[{"serials":{"from":"10","to":"10"}}]`, replaces: [1])
-    people.publish(`[{"model":"ARIA"}]`)
+    people.publish(aria)
     people.withdraw(4)
     for bulletin in [1, 2, 4, 99, 0, Int.min_value(), Int.max_value()] {
       reply = try_record(people.shop, bulletin, "SN-10")
@@ -69,7 +71,7 @@ test "a remedy stays with a machine that's sold, and is kept when another shop u
   with_server(() => {
     people = set_up()
     recorded = people.record(1, "SN-9")
-    people.change("SN-9", `{"owner":"bo"}`)
+    people.sell("SN-9", "bo")
     expect people.bo.get("/machines/SN-9/remedies").json_at("remedies") == "[{recorded.body}]"
     expect people.ann.get("/machines/SN-9/remedies").status() == 404
 

@@ -4,6 +4,10 @@ import ./hardware { FittedMachine, Part }
 import ./labels { Code, Serial }
 import ./state { Bulletin, Targets }
 
+// A bulletin's targets, for one model.
+pub const aria = `[{"model":"ARIA"}]`
+pub const brio = `[{"model":"BRIO"}]`
+
 pub fn code(text: Str) -> Code { Code.read(text) else panic("that isn't a code") }
 pub fn serial(text: Str) -> Serial { Serial.read(text) else panic("that isn't a serial number") }
 

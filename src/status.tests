@@ -1,7 +1,9 @@
 // What owners' lists give once remedies have been recorded.
 import server/scenarios { kill, start }
+import ./people { People }
+import ./samples { aria }
 import ./scenes { shown, with_server }
-import ./workshop { aria, People, set_up }
+import ./workshop { set_up }
 
 const sn_9 = "/machines/SN-9/bulletins"
 
@@ -61,8 +63,7 @@ test "two remedies that each had one of the suspect parts don't add up" with sce
     people = set_up()
     people.record(2, "SN-9")
     for (part, batch) in [("D1", "B8"), ("D3", "B7"), ("D1", "B7")] {
-      correction = `{"kind":"DISK","batch":"@"}`.replace("@", batch)
-      expect people.registrar.put("/parts/{part}", correction).status() == 200
+      people.correct_part(part, "DISK", batch)
       if part == "D3" { expect people.record(2, "SN-9").json_at("parts") == `["D3"]` }
     }
 
@@ -108,7 +109,7 @@ test "a remedy counts for a machine's next owner, until it's undone" with scenar
   with_server(() => {
     people = set_up()
     people.record(1, "SN-9")
-    people.change("SN-9", `{"owner":"bo"}`)
+    people.sell("SN-9", "bo")
     expect shown(people.bo) == ["2: SN-9"]
 
     people.undo("SN-9", 1)
@@ -120,7 +121,7 @@ test "correcting a part's batch or a machine's model opens a bulletin again" wit
   with_server(() => {
     people = set_up()
     people.record(2, "SN-9")
-    expect people.registrar.put("/parts/D3", `{"kind":"DISK","batch":"B7"}`).status() == 200
+    people.correct_part("D3", "DISK", "B7")
     expect shown(people.ann, sn_9) == ["2: SN-9", "1: SN-9"]
     expect people.first_reason() == both_disks.replace("@", "D3")
 

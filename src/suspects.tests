@@ -1,7 +1,5 @@
-import ./samples { bulletin, machine }
+import ./samples { aria, bulletin, machine }
 import ./state { Bulletin }
-
-const aria = `[{"model":"ARIA"}]`
 
 fn disks(batch: Str) -> Text { `[{"part":{"kind":"DISK","batch":"@"}}]`.replace("@", batch) }
 

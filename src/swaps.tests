@@ -1,18 +1,18 @@
 import tasks
 import server/scenarios { anonymous, kill, start, TestClient }
+import ./people { People }
 import ./scenes { hire, logged_in, with_server }
 import ./workshop
 
-// Registers SN-1 with the part P1, SN-2 with P2, and the spare P3. Returns a shop.
-fn set_up() -> TestClient {
-  (rita, sam) = (hire("rita", "registrar"), hire("sam", "shop"))
-  machine = `{"serial":"SN-#","model":"ARIA","parts":[{"id":"P#","kind":"FAN","batch":"B#"}]}`
-  for n in ["1", "2"] {
-    expect rita.post("/machines", machine.replace("#", n)).status() == 201
+// Registers SN-1 with the part P1, SN-2 with P2, and the spare P3.
+fn set_up() -> People {
+  people = People()
+  for n in 1..=2 {
+    people.register("SN-{n}", "ARIA", parts: [("P{n}", "FAN", "B{n}")])
   }
 
-  expect sam.post("/parts", `{"id":"P3","kind":"FAN","batch":"B3"}`).status() == 201
-  sam
+  people.add_spare("P3", "FAN", "B3")
+  people
 }
 
 fn places(shop: TestClient) -> List<Text> {
@@ -21,9 +21,9 @@ fn places(shop: TestClient) -> List<Text> {
 
 test "a swap moves a part out of its donor, and is in both machines' history" with scenarios {
   with_server(() => {
-    sam = set_up()
+    People { engineer, shop: sam, .. } = set_up()
     swap = `{"removed":"P2","installed":"P1","donor":"SN-1"}`
-    expect hire("eve", "engineer").post("/machines/SN-2/swaps", swap).status() == 403
+    expect engineer.post("/machines/SN-2/swaps", swap).status() == 403
     expect sam.post("/machines/SN-9/swaps", swap).status() == 404
     expect sam.post("/machines/SN-2/swaps", swap).status() == 201
     expect places(sam) == ["SN-2", "null", "null"]
@@ -39,7 +39,7 @@ test "a swap moves a part out of its donor, and is in both machines' history" wi
 
 test "a swap that doesn't match the records changes nothing" with scenarios {
   with_server(() => {
-    sam = set_up()
+    sam = set_up().shop
     for (swap, status) in [
       (`{}`, 400),
       (`{"removed":"P1","installed":"p1"}`, 400),
@@ -60,7 +60,7 @@ test "a swap that doesn't match the records changes nothing" with scenarios {
 
 test "when two shops install the same spare at once, only one succeeds" with scenarios {
   with_server(() => {
-    shops = [set_up(), hire("sue", "shop")]
+    shops = [set_up().shop, hire("sue", "shop")]
     statuses = simulate(only: [], () => tasks.map_index(2, i => {
       shops[i].post("/machines/SN-{i + 1}/swaps", `{"installed":"P3"}`).status()
     }))
@@ -73,7 +73,7 @@ test "when two shops install the same spare at once, only one succeeds" with sce
 test "whatever fails, a swap is saved whole or not at all, and a retry saves it once"
     with scenarios {
   with_server(() => {
-    sam = set_up()
+    sam = set_up().shop
     keyed = sam.with_header("idempotency-key", "k")
     swap = `{"removed":"P2","installed":"P1","donor":"SN-1"}`
     reply = simulate(() => keyed.post("/machines/SN-2/swaps", swap))
@@ -158,7 +158,7 @@ test "a history stays with a machine that's sold" with scenarios {
   with_server(() => {
     people = workshop.set_up()
     recorded = people.swap("SN-9", `{"removed":"D1"}`)
-    people.change("SN-9", `{"owner":"bo"}`)
+    people.sell("SN-9", "bo")
     expect history_of(people.bo, "SN-9") == "[{recorded.body}]"
     expect people.ann.get("/machines/SN-9/swaps").status() == 404
   })
@@ -182,7 +182,7 @@ test "a customer reads only their side of a swap, unless they own both machines"
     people.change("SN-11", `{"owner":null}`)
     expect history_of(people.ann, "SN-9") == "[{given}]"
 
-    people.change("SN-11", `{"owner":"ann"}`)
+    people.sell("SN-11", "ann")
     expect history_of(people.ann, "SN-9") == "[{recorded.body}]"
 
     people.change("SN-9", `{"owner":null}`)
