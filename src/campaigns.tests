@@ -1,25 +1,18 @@
-import json
 import tasks
 import server/scenarios { kill, start, TestClient }
 import ./large
+import ./lists { pages_of }
 import ./people { People }
 import ./samples { aria }
 import ./scenes { logged_in, with_server }
 import ./workshop { set_up }
 
-// Each page of a campaign's list, as its machines and their statuses.
-fn pages_of(client: TestClient, number: Int, query: Str = "limit=50") -> List<List<Text>> {
-  var pages = List<List<Text>>(), cursor = ""
-  loop {
-    page = json.parse(client.get("/bulletins/{number}/machines?{query}&from={cursor}").body)
-    var lines = List<Text>()
-    for item in page.at("machines").items() {
-      lines.push("{item.at("serial").text()} {item.at("status").text()}")
-    }
+data Row is Json { serial: Text, status: Text }
 
-    pages.push(lines)
-    cursor = page.at("next").opt_text() else return pages
-  }
+// Each page of a campaign's list, as its machines and their statuses.
+fn statuses_by_page(client: TestClient, number: Int, query: Str = "limit=50") -> List<List<Text>> {
+  pages_of<Row>(client, "/bulletins/{number}/machines?{query}", "machines")
+    .map(page => page.map(row => "{row.serial} {row.status}"))
 }
 
 fn People.progress(self, number: Int) -> (Int, Int) {
@@ -34,12 +27,13 @@ test "a campaign has each machine that its bulletin is in force for, owned or no
     kill()
     start([])
     for staff in [people.engineer, people.shop, people.registrar, logged_in("boss")] {
-      expect pages_of(staff, 1) == [["SN-9 done", "SN-10 open", "SN-12 open"]]
+      expect statuses_by_page(staff, 1) == [["SN-9 done", "SN-10 open", "SN-12 open"]]
       expect staff.get("/bulletins/1/progress").body == `{"open":2,"done":1}`
     }
 
-    expect pages_of(people.engineer, 1, "status=done&limit=1") == [["SN-9 done"]]
-    expect pages_of(people.engineer, 1, "status=open&limit=1") == [["SN-10 open"], ["SN-12 open"]]
+    expect statuses_by_page(people.engineer, 1, "status=done&limit=1") == [["SN-9 done"]]
+    expect statuses_by_page(people.engineer, 1, "status=open&limit=1")
+      == [["SN-10 open"], ["SN-12 open"]]
   })
 }
 
@@ -76,7 +70,7 @@ test "swapping out a suspect part drops its machine from both counts" with scena
     expect people.progress(2) == (0, 1)
 
     people.swap("SN-11", `{"installed":"D1","donor":"SN-9"}`)
-    expect people.progress(2) == (1, 0) and pages_of(people.shop, 2) == [["SN-11 open"]]
+    expect people.progress(2) == (1, 0) and statuses_by_page(people.shop, 2) == [["SN-11 open"]]
   })
 }
 
@@ -91,7 +85,7 @@ test "a bulletin that's mistyped, replaced or withdrawn reaches nobody" with sce
 
     people.withdraw(3)
     expect [1, 3].map(number => people.progress(number)) == [(2, 1), (0, 0)]
-    expect [3, 4].all(number => pages_of(people.shop, number) == [[]])
+    expect [3, 4].all(number => statuses_by_page(people.shop, number) == [[]])
   })
 }
 
@@ -108,7 +102,7 @@ test "a campaign's pages are filled past other machines, whatever their limit" w
 
     people.publish(`[{"model":"CORO"}]`)
     for limit in 1..=expected.size + 1 {
-      expect pages_of(people.shop, 3, "limit={limit}")
+      expect statuses_by_page(people.shop, 3, "limit={limit}")
         == expected.chunks(limit).map(page => copy page)
     }
   })

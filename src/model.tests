@@ -2,8 +2,9 @@
 // compares all that's in each owner's list, each machine's and each campaign, and each machine's
 // swaps. Other histories happen between the pages of the first two. The model calls none of the
 // server's code.
-import json
+import json { Json }
 import server/scenarios { kill, start, TestClient }
+import ./lists { items_of, pages_of }
 import ./people { People, try_record }
 import ./scenes { back_up, restore, with_server }
 
@@ -92,7 +93,7 @@ data Remedied {
   is_undone: Bool = false,
 }
 
-data Swapped {
+data Swapped is Json {
   machine: Text,
   removed: Text?,
   installed: Text?,
@@ -173,8 +174,16 @@ data Ends { from: Text, to: Text }
 data Suspect { id: Text, kind: Text, batch: Text }
 data Matched { model: Text? = none, serials: Ends? = none, parts: List<Suspect> = [] }
 data Affected { serial: Text, model: Text, reason: Text, matched: Matched }
-data Notice { number: Int, title: Text, fault: Text, remedy: Text, machines: List<Affected> }
-data Page is json.Json { bulletins: List<Notice>, next: Text? }
+
+data Notice is Json {
+  number: Int,
+  title: Text,
+  fault: Text,
+  remedy: Text,
+  machines: List<Affected>,
+}
+
+data Page is Json { bulletins: List<Notice>, next: Text? }
 
 fn World.affected(self, bulletin: Published, computer: Computer) -> Affected {
   model = @models[Int(computer)].model
@@ -222,12 +231,7 @@ fn World.expected(self, computers: [Computer]) -> List<Notice> {
 }
 
 fn listed(client: TestClient, path: Str) -> List<Notice> {
-  var notices = List<Notice>(), cursor = ""
-  loop {
-    page = json.decode<Page>(client.get("{path}?limit=2&from={cursor}").body)
-    notices.extend(page.bulletins)
-    cursor = page.next else return notices
-  }
+  items_of<Notice>(client, "{path}?limit=2", "bulletins")
 }
 
 fn World.compare(self, owner: Owner, client: TestClient) {
@@ -252,30 +256,16 @@ fn World.history(self, computer: Computer, visible: [Computer]) -> List<Swapped>
   })
 }
 
-data SwapsPage is json.Json { swaps: List<Swapped>, next: Text? }
-
 fn swaps_read(client: TestClient, computer: Computer) -> List<Swapped> {
-  var swaps = List<Swapped>(), cursor = ""
-  loop {
-    reply = client.get("/machines/{computer.serial}/swaps?limit=2&from={cursor}")
-    page = json.decode<SwapsPage>(reply.body)
-    swaps.extend(page.swaps)
-    cursor = page.next else return swaps
-    expect page.swaps.size == 2
-  }
+  pages = pages_of<Swapped>(client, "/machines/{computer.serial}/swaps?limit=2", "swaps")
+  expect pages[..pages.size - 1].all(page => page.size == 2)
+  pages.join([])
 }
 
-data Followed { serial: Text, model: Text, reason: Text, matched: Matched, status: Text }
-data CampaignPage is json.Json { machines: List<Followed>, next: Text? }
+data Followed is Json { serial: Text, model: Text, reason: Text, matched: Matched, status: Text }
 
 fn followed(client: TestClient, number: Int, query: Str) -> List<Followed> {
-  var machines = List<Followed>(), cursor = ""
-  loop {
-    reply = client.get("/bulletins/{number}/machines?{query}&from={cursor}")
-    page = json.decode<CampaignPage>(reply.body)
-    machines.extend(page.machines)
-    cursor = page.next else return machines
-  }
+  items_of<Followed>(client, "/bulletins/{number}/machines?{query}", "machines")
 }
 
 fn World.compare_campaign(self, number: Int, client: TestClient) {

@@ -1,10 +1,11 @@
 import sim
 import tasks
-import server/scenarios { TestClient }
+import server/scenarios
 import ./large
+import ./lists { numbers_by_page, shown }
 import ./people { People }
 import ./samples { aria }
-import ./scenes { draft, shown, with_server }
+import ./scenes { draft, with_server }
 
 // Ann owns the ARIAs SN-9 and SN-10, and Bo owns the BRIO SN-11. Each has a fan with an id and a
 // batch of the same number, such as P9 from B9.
@@ -155,35 +156,18 @@ test "a machine is named once, however many targets and parts bring it in" with 
   })
 }
 
-// The bulletins' numbers on one page of the client's list, and its `next`.
-fn numbers_on(client: TestClient, query: Str) -> (List<Int>, Text?) {
-  page = json.parse(client.get("/my/bulletins?{query}").body)
-  var numbers = List<Int>()
-  for item in page.at("bulletins").items() { numbers.push(item.at("number").int()) }
-  (numbers, page.at("next").opt_text())
-}
-
-fn pages_of(client: TestClient, limit: Int) -> List<List<Int>> {
-  var pages = List<List<Int>>(), cursor = ""
-  loop {
-    (numbers, next) = numbers_on(client, "limit={limit}&from={cursor}")
-    pages.push(numbers)
-    cursor = next else return pages
-  }
-}
-
 test "pages are filled past other people's bulletins, and end with the owner's last"
     with scenarios {
   with_server(() => {
     people = set_up()
-    expect pages_of(people.ann, 1) == [[]]
+    expect numbers_by_page(people.ann, 1) == [[]]
     for model in ["BRIO", "ARIA", "BRIO", "BRIO", "ARIA", "ARIA", "BRIO"] {
       people.publish(`[{"model":"@"}]`.replace("@", model))
     }
 
-    expect pages_of(people.ann, 1) == [[6], [5], [2]]
-    expect pages_of(people.ann, 2) == [[6, 5], [2]]
-    expect pages_of(people.ann, 3) == [[6, 5, 2]]
+    expect numbers_by_page(people.ann, 1) == [[6], [5], [2]]
+    expect numbers_by_page(people.ann, 2) == [[6, 5], [2]]
+    expect numbers_by_page(people.ann, 3) == [[6, 5, 2]]
     for from in ["junk", "{Int.max_value()}", "{Int.min_value()}"] {
       expect people.ann.get("/my/bulletins?from={from}").status() == 400
     }
@@ -200,7 +184,7 @@ test "long bulletins end a page early, and the next page has the rest" with scen
       expect people.engineer.post("/bulletins", long).status() == 201
     }
 
-    expect pages_of(people.ann, 200) == [List.filled_by(13, at => 15 - at), [2, 1]]
+    expect numbers_by_page(people.ann, 200) == [List.filled_by(13, at => 15 - at), [2, 1]]
   })
 }
 
@@ -209,14 +193,15 @@ test "publishing and withdrawing between two pages ends the reading, and a new o
   with_server(() => {
     people = set_up()
     for _ in 0..5 { people.publish(fan_9) }
-    (first, next) = numbers_on(people.ann, "limit=2")
-    expect first == [5, 4]
+    first = people.ann.get("/my/bulletins?limit=2")
+    expect json.decode<List<lists.Listed>>(first.json_at("bulletins")).map(one => one.number)
+      == [5, 4]
 
     people.publish(fan_9)
     for number in [4, 2] { people.withdraw(number) }
 
-    expect next is some(cursor) and people.ann.get("/my/bulletins?from={cursor}").status() == 409
-    expect pages_of(people.ann, 2) == [[6, 5], [3, 1]]
+    expect people.ann.get("/my/bulletins?from={first.text_at("next")}").status() == 409
+    expect numbers_by_page(people.ann, 2) == [[6, 5], [3, 1]]
   })
 }
 

@@ -1,5 +1,6 @@
 import server/scenarios
-import ./scenes { draft, hire, shown, sign_up, with_server }
+import ./lists { shown }
+import ./scenes { draft, hire, sign_up, with_server }
 
 const machine =
   `{"serial":"SN-1","model":"ARIA","owner":"ann","parts":[{"id":"P1","kind":"FAN","batch":"B1"}]}`

@@ -6,11 +6,12 @@ import server/saved_state
 import server/scenarios { kill, run_command, start, TestClient }
 import server/store
 import ./labels { Serial }
+import ./lists { Listed, shown }
 import ./main
 import ./people { People }
 import ./samples { aria, brio }
 import ./state { Bulletin, Machine, Title }
-import ./scenes { admin_settings, back_up, draft, logged_in, restore, shown, with_server }
+import ./scenes { admin_settings, back_up, draft, logged_in, restore, with_server }
 
 const own_list = "/my/bulletins"
 const machine_list = "/machines/SN-1/bulletins"
@@ -26,7 +27,6 @@ fn set_up() -> People {
   people
 }
 
-data Listed { number: Int }
 data Page is json.Json { bulletins: List<Listed>, next: Text? }
 
 // Expects a page that has these bulletins, and returns its `next`.

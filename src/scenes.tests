@@ -43,19 +43,3 @@ pub fn draft(targets: Str, replaces: [Int] = []) -> Text {
     .replace("#", json.encode(replaces))
     .replace("@", targets)
 }
-
-// Each bulletin that's listed, as its number and its machines. The pages are small, so that every
-// test also reads across them.
-pub fn shown(client: TestClient, path: Str = "/my/bulletins") -> List<Text> {
-  var lines = List<Text>(), cursor = ""
-  loop {
-    page = json.parse(client.get("{path}?limit=2&from={cursor}").body)
-    for notice in page.at("bulletins").items() {
-      var line = "{notice.at("number").int()}:"
-      for machine in notice.at("machines").items() { line += " {machine.at("serial").text()}" }
-      lines.push(line)
-    }
-
-    cursor = page.at("next").opt_text() else return lines
-  }
-}

@@ -1,8 +1,9 @@
 // What owners' lists give once remedies have been recorded.
 import server/scenarios { kill, start }
+import ./lists { shown }
 import ./people { People }
 import ./samples { aria }
-import ./scenes { shown, with_server }
+import ./scenes { with_server }
 import ./workshop { set_up }
 
 const sn_9 = "/machines/SN-9/bulletins"

@@ -1,5 +1,6 @@
 import tasks
 import server/scenarios { anonymous, kill, start, TestClient }
+import ./lists { items_of }
 import ./people { People }
 import ./scenes { hire, logged_in, with_server }
 import ./workshop
@@ -248,11 +249,6 @@ test "an owner who reads while two shops swap parts gets each earlier swap once"
 
 // Each swap of a history as its JSON, from pages of one.
 fn entries(reader: TestClient, serial: Str) -> List<Text> {
-  var found = List<Text>(), cursor = ""
-  loop {
-    page = reader.get("/machines/{serial}/swaps?limit=1&from={cursor}")
-    found.push(page.json_at("swaps.0"))
-    if page.json_at("next") == "null" { return found }
-    cursor = page.text_at("next")
-  }
+  items_of<json.RawJson>(reader, "/machines/{serial}/swaps?limit=1", "swaps")
+    .map(swap => json.encode(swap))
 }
