@@ -188,23 +188,6 @@ test "long bulletins end a page early, and the next page has the rest" with scen
   })
 }
 
-test "publishing and withdrawing between two pages ends the reading, and a new one has the rest"
-    with scenarios {
-  with_server(() => {
-    people = set_up()
-    for _ in 0..5 { people.publish(fan_9) }
-    first = people.ann.get("/my/bulletins?limit=2")
-    expect json.decode<List<lists.Listed>>(first.json_at("bulletins")).map(one => one.number)
-      == [5, 4]
-
-    people.publish(fan_9)
-    for number in [4, 2] { people.withdraw(number) }
-
-    expect people.ann.get("/my/bulletins?from={first.text_at("next")}").status() == 409
-    expect numbers_by_page(people.ann, 2) == [[6, 5], [3, 1]]
-  })
-}
-
 // This fails by running into a test's limit, if each page goes through all the bulletins.
 test "a long reading costs little behind many targets, even as others are published" {
   machines = [samples.machine("SN-1", "ARIA")]

@@ -6,12 +6,13 @@ import server/saved_state
 import server/scenarios { kill, run_command, start, TestClient }
 import server/store
 import ./labels { Serial }
-import ./lists { Listed, shown }
+import ./lists { Listed, numbers_by_page, shown }
 import ./main
 import ./people { People }
 import ./samples { aria, brio }
 import ./state { Bulletin, Machine, Title }
 import ./scenes { admin_settings, back_up, draft, logged_in, restore, with_server }
+import ./workshop
 
 const own_list = "/my/bulletins"
 const machine_list = "/machines/SN-1/bulletins"
@@ -38,8 +39,10 @@ fn read_page(client: TestClient, path: Str, from: Str, numbers: [Int], limit: In
   page.next
 }
 
-fn begin(client: TestClient, path: Str = own_list) -> Text {
-  read_page(client, path, "", [3, 2]) else panic("the first page has no `next`")
+// Expects a first page of just these bulletins, with more to come, and returns its `next`.
+fn begin(client: TestClient, path: Str = own_list, numbers: [Int] = [3, 2]) -> Text {
+  read_page(client, path, "", numbers, limit: numbers.size)
+    else panic("the first page has no `next`")
 }
 
 fn expect_list_changed(client: TestClient, path: Str, from: Str) {
@@ -102,10 +105,66 @@ test "a reading outlasts other people's changes, a restart and another limit" wi
 test "a reading ends when a bulletin that it has passed is withdrawn" with scenarios {
   with_server(() => {
     people = set_up()
-    second = read_page(people.ann, own_list, "", [3], limit: 1) else panic("no second page")
+    second = begin(people.ann, numbers: [3])
     third = read_page(people.ann, own_list, second, [2], limit: 1) else panic("no third page")
     people.withdraw(3)
     expect_list_changed(people.ann, own_list, third)
+  })
+}
+
+test "publishing and withdrawing between two pages ends the reading, and a new one has the rest"
+    with scenarios {
+  with_server(() => {
+    (people, fans) = (People(), `[{"part":{"kind":"FAN","batch":"B9"}}]`)
+    people.register("SN-9", "ARIA", "ann", [("P9", "FAN", "B9")])
+    for _ in 0..5 { people.publish(fans) }
+    from = begin(people.ann, numbers: [5, 4])
+
+    people.publish(fans)
+    for number in [4, 2] { people.withdraw(number) }
+    expect_list_changed(people.ann, own_list, from)
+    expect numbers_by_page(people.ann, 2) == [[6, 5], [3, 1]]
+  })
+}
+
+test "a reading ends when a remedy is recorded or undone on one of its machines" with scenarios {
+  with_server(() => {
+    people = workshop.set_up()
+    first = begin(people.ann, numbers: [2])
+    people.record(1, "SN-12")
+    page = people.ann.get("{own_list}?limit=1&from={first}")
+    expect page.int_at("bulletins.0.number") == 1 and page.int_at("bulletins.0.machines.size") == 2
+
+    people.record(1, "SN-10")
+    expect_list_changed(people.ann, own_list, first)
+
+    second = begin(people.ann, numbers: [2])
+    people.undo("SN-10", 1)
+    for from in [first, second] { expect_list_changed(people.ann, own_list, from) }
+
+    third = begin(people.ann, numbers: [2])
+    people.undo("SN-10", 1)
+    people.undo("SN-12", 1)
+    expect read_page(people.ann, own_list, third, [1], limit: 1) is none
+  })
+}
+
+fn People.refit(self, serial: Str, part: Str) {
+  for field in ["removed", "installed"] { @swap(serial, json.object().put(field, part).finish()) }
+}
+
+test "a part that goes out and back ends a reading only if a remedy counted for it" with scenarios {
+  with_server(() => {
+    people = workshop.set_up()
+    people.publish(aria)
+    people.record(2, "SN-9")
+    from = begin(people.ann, numbers: [3])
+
+    people.refit("SN-9", "D3")
+    expect read_page(people.ann, own_list, from, [1], limit: 1) is none
+
+    people.refit("SN-9", "D1")
+    expect_list_changed(people.ann, own_list, from)
   })
 }
 
@@ -196,7 +255,7 @@ test "a reading doesn't outlast a restore that loses its bulletins, whatever fol
     for _ in 0..2 { people.publish(aria) }
 
     path = each(own_list, "/machines/SN-9/bulletins")
-    from = read_page(people.ann, path, "", [4], limit: 1) else panic("no second page")
+    from = begin(people.ann, path, [4])
     kill()
     start([])
     expect read_page(people.ann, path, from, [3, 2, 1], limit: 50) is none
@@ -224,6 +283,11 @@ test "a reading outlasts a restart with a full disk" with scenarios {
     start([])
     expect read_page(people.ann, own_list, from, [1]) is none
   })
+}
+
+test "a `next` from a release before stamps gets 409, and not 400" with scenarios {
+  from = "6202821905e7da0258205adbfe5c02548ef30257def7aaa9738d097498fc" + "c51b6e1bd5386b31c028f1fe"
+  with_server(() => expect_list_changed(workshop.set_up().ann, own_list, from))
 }
 
 // As much of the data as it takes, from a release that had no stamps.

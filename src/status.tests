@@ -137,53 +137,3 @@ test "correcting a part's batch or a machine's model opens a bulletin again" wit
     expect shown(people.bo).is_empty()
   })
 }
-
-fn People.begin(self) -> Text { @ann.get("/my/bulletins?limit=1").text_at("next") }
-
-fn People.has_ended(self, from: Str) -> Bool {
-  reply = @ann.get("/my/bulletins?limit=1&from={from}")
-  expect reply.status() == 200
-    or (reply.status() == 409 and reply.text_at("error") == "list_changed")
-  reply.status() == 409
-}
-
-test "a reading ends when a remedy is recorded or undone on one of its machines" with scenarios {
-  with_server(() => {
-    people = set_up()
-    first = people.begin()
-    people.record(1, "SN-12")
-    page = people.ann.get("/my/bulletins?limit=1&from={first}")
-    expect page.int_at("bulletins.0.number") == 1 and page.int_at("bulletins.0.machines.size") == 2
-
-    people.record(1, "SN-10")
-    expect people.has_ended(first)
-
-    second = people.begin()
-    people.undo("SN-10", 1)
-    expect people.has_ended(first) and people.has_ended(second)
-
-    third = people.begin()
-    people.undo("SN-10", 1)
-    people.undo("SN-12", 1)
-    expect not people.has_ended(third)
-  })
-}
-
-test "a part that goes out and back ends a reading only if a remedy counted for it" with scenarios {
-  with_server(() => {
-    people = set_up()
-    people.publish(aria)
-    people.record(2, "SN-9")
-    from = people.begin()
-    for part in ["D3", "D1"] {
-      people.swap("SN-9", `{"removed":"@"}`.replace("@", part))
-      people.swap("SN-9", `{"installed":"@"}`.replace("@", part))
-      expect people.has_ended(from) == (part == "D1")
-    }
-  })
-}
-
-test "a `next` from a release before stamps gets 409, and not 400" with scenarios {
-  from = "6202821905e7da0258205adbfe5c02548ef30257def7aaa9738d097498fc" + "c51b6e1bd5386b31c028f1fe"
-  with_server(() => { expect set_up().has_ended(from) })
-}
