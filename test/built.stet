@@ -1,4 +1,5 @@
-// What the scripts share, to run the built server and sign in to it.
+// Starts and stops the built server, and signs in to it. A script starts in an empty folder, with
+// the program's path in PROGRAM and its address in URL.
 import exec
 import json { Json }
 import settings
@@ -24,6 +25,12 @@ pub fn start() -> exec.Child {
   server
 }
 
+pub fn stop(take server: exec.Child) {
+  if exec.stop(server, :term, 30s) is not :exited(0) { panic("the server didn't stop cleanly") }
+}
+
+pub fn kill(take server: exec.Child) { _ = exec.stop(server, :kill, 0s) }
+
 pub fn enter(path: Url, name: Str) -> web.Client {
   url = settings.url("URL") else panic("URL isn't set")
   var client = web.Client { site: web.site(url), timeout: 60s }
@@ -38,38 +45,4 @@ pub fn hire(role: Str) -> web.Client {
   _ = enter("/login", "boss")
     .request("/members/{role}/role", web.Request { method: "PUT", body: :json(body) })
   client
-}
-
-pub fn publish(engineer: web.Client, targets: [Text], replaces: [Int] = []) {
-  bulletin = `{"title":"Noise","fault":"It rattles.","remedy":"Fix it.","targets":[@],"replaces":#}`
-    .replace("#", json.encode(replaces))
-    .replace("@", targets.join(","))
-  _ = engineer.post("/bulletins", :json(bulletin))
-}
-
-pub fn record_remedy(shop: web.Client, serial: Str, bulletin: Int) {
-  remedy = json.object().put("bulletin", bulletin).finish()
-  _ = shop.post("/machines/{serial}/remedies", :json(remedy))
-}
-
-data Listed { status: Text }
-data Page is Json { machines: List<Listed>, next: Text? }
-data Progress is Json { open: Int, done: Int }
-
-// A campaign's counts of open and done machines, from its progress.
-pub fn progress(staff: web.Client, number: Int) -> (Int, Int) {
-  counts = json.decode<Progress>(staff.request("/bulletins/{number}/progress", web.Request {}).body)
-  (counts.open, counts.done)
-}
-
-// The same, from all the pages of its list.
-pub fn count_listed(staff: web.Client, number: Int, limit: Int) -> (Int, Int) {
-  var open = 0, done = 0, cursor = ""
-  loop {
-    path: Url = "/bulletins/{number}/machines?limit={limit}&from={cursor}"
-    page = json.decode<Page>(staff.request(path, web.Request { max_body: 1 << 30 }).body)
-    open += page.machines.count(machine => machine.status == "open")
-    done += page.machines.count(machine => machine.status == "done")
-    cursor = page.next else return (open, done)
-  }
 }

@@ -1,37 +1,29 @@
 // Follows campaigns through 100,000 machines of ten parts, on the built server. The counts and the
 // whole list each have to take under ten seconds.
-import exec
-import json { Json }
 import tasks
 import web
-import ./built { hire, publish, start }
+import ./built { hire, start, stop }
+import ./calls { Batch, Bulletin, Machine, only_serial, Part, publish, Target }
 
 const machine_count = 100_000
 const remedy_count = 10_000
 
-data Part is Json { id: Text, kind: Text, batch: Text = "B7" }
-data Machine is Json { serial: Text, model: Text = "ARIA", parts: List<Part> }
-
 fn register_all(registrar: web.Client) {
-  parts = List.filled_by(10, i => Part { id: "P#-{i}", kind: "KIND{i}" })
-  template = json.encode(Machine { serial: "SN-#", parts })
   _ = tasks.map_index(machine_count, 64, n => {
-    _ = registrar.post("/machines", :json(template.replace("#", "{n}")))
+    parts = List.filled_by(10, i => Part { id: "P{n}-{i}", kind: "KIND{i}" })
+    calls.register(registrar, Machine { serial: "SN-{n}", parts })
   })
 }
 
 // Bulletin 2 takes on bulletin 1's suspect parts, and 3 is for a mistyped model. The rest replace 2
 // for the first 1,000 machines, and have 99,000 other targets.
 fn publish_all(engineer: web.Client) {
-  publish(engineer, [`{"part":{"kind":"KIND0","batch":"B7"}}`])
-  publish(engineer, [`{"model":"ARIA"}`], replaces: [1])
-  publish(engineer, [`{"model":"AIRA"}`])
+  publish(engineer, Bulletin { targets: [Target { part: Batch { kind: "KIND0" } }] })
+  publish(engineer, Bulletin { targets: [Target { model: "ARIA" }], replaces: [1] })
+  publish(engineer, Bulletin { targets: [Target { model: "AIRA" }] })
   for round in 0..100 {
-    ranges = List.filled_by(1_000, n => {
-      `{"serials":{"from":"#","to":"#"}}`.replace("#", "{round * machine_count + n}")
-    })
-
-    publish(engineer, ranges, replaces: [2])
+    targets = List.filled_by(1_000, n => only_serial(round * machine_count + n))
+    publish(engineer, Bulletin { targets, replaces: [2] })
   }
 }
 
@@ -49,15 +41,15 @@ fn main() {
   (shop, engineer) = (hire("shop"), hire("engineer"))
   register_all(hire("registrar"))
   publish_all(engineer)
-  _ = tasks.map_index(remedy_count, 64, n => built.record_remedy(shop, "SN-{1_000 + 9 * n}", 2))
+  _ = tasks.map_index(remedy_count, 64, n => calls.record_remedy(shop, "SN-{1_000 + 9 * n}", 2))
 
   for (number, expected) in [
     (2, (machine_count - 1_000 - remedy_count, remedy_count)),
     (3, (0, 0)),
   ] {
-    check("the progress of {number}", expected, () => built.progress(engineer, number))
-    check("the list of {number}", expected, () => built.count_listed(engineer, number, limit: 200))
+    check("the progress of {number}", expected, () => calls.progress(engineer, number))
+    check("the list of {number}", expected, () => calls.count_listed(engineer, number, limit: 200))
   }
 
-  if exec.stop(server, :term, 30s) is not :exited(0) { panic("the server didn't stop cleanly") }
+  stop(server)
 }
