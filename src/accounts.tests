@@ -1,7 +1,7 @@
 import json
 import server/rules
 import server/saved_state
-import server/scenarios { anonymous, as_user, day, Reply, TestClient, wait }
+import server/scenarios { anonymous, as_user, day, Reply, start, TestClient, wait }
 import ./main
 import ./scenes { admin_settings, hire, logged_in, sign_up, with_server }
 
@@ -30,6 +30,20 @@ test "an old session needs the password to delete the account" with scenarios {
     wait(day)
     expect ann.delete("/me").status() == 403
     expect ann.call("DELETE", "/me", `{"password":"ann password"}`).status() == 204
+  })
+}
+
+test "the last admin may leave, and only a new name brings another" with scenarios {
+  with_server(() => {
+    ann = sign_up("ann")
+    expect logged_in("boss").delete("/me").status() == 204
+
+    start([])
+    expect anonymous().post("/login", "name=boss&password=boss+password", :form).status() == 401
+
+    start(["ADMIN_NAME=chief", "ADMIN_PASSWORD=chief password"])
+    expect logged_in("chief").put("/members/ann/role", `{"role":"shop"}`).status() == 204
+    expect ann.get("/bulletins").status() == 200
   })
 }
 
@@ -66,6 +80,17 @@ test "a name may have spaces, accents and other marks" with scenarios {
   with_server(() => {
     (boss, registrar) = (logged_in("boss"), hire("rita", "registrar"))
     for at, name in ["Ann Lee", "o'neil", "a?b", "Zoë"] {
+      expect_found(boss, registrar, name, enter("/join", name), "SN-{at}")
+    }
+  })
+}
+
+test "a name that looks like another is a different member's" with scenarios {
+  with_server(() => {
+    (boss, registrar) = (logged_in("boss"), hire("rita", "registrar"))
+
+    // The second begins with a Cyrillic letter.
+    for at, name in ["ann", "\u{430}nn"] {
       expect_found(boss, registrar, name, enter("/join", name), "SN-{at}")
     }
   })

@@ -2,7 +2,7 @@ import sim
 import tasks
 import server/scenarios
 import ./large
-import ./lists { numbers_by_page, shown }
+import ./lists { items_of, numbers_by_page, shown }
 import ./people { People }
 import ./samples { aria }
 import ./scenes { draft, with_server }
@@ -111,6 +111,38 @@ test "withdrawing a replacement brings back what it replaced" with scenarios {
     scenarios.wait(1m)
     expect people.engineer.post("/bulletins/2/withdraw", "").body == first.body
     expect people.engineer.post("/bulletins/3/withdraw", "").status() == 404
+  })
+}
+
+test "withdrawing the middle of three brings back the first, until another replaces it"
+    with scenarios {
+  with_server(() => {
+    people = People()
+    people.register("SN-9", "ARIA", "ann")
+    people.publish(aria)
+    for older in [1, 2] { people.publish(aria, replaces: [older]) }
+    expect shown(people.ann) == ["3: SN-9"]
+
+    people.withdraw(2)
+    expect shown(people.ann) == ["3: SN-9", "1: SN-9"]
+
+    people.publish(aria, replaces: [1, 3])
+    expect shown(people.ann) == ["4: SN-9"]
+  })
+}
+
+data OwnMachine is Json { serial: Text }
+
+test "a replacement's range, and the order of machines, go by the digits alone" with scenarios {
+  with_server(() => {
+    people = People()
+    for serial in ["B150", "A201", "A99", "A0100"] { people.register(serial, "ARIA", "ann") }
+    people.publish(aria)
+    people.publish(`[{"serials":{"from":"A100","to":"A200"}}]`, replaces: [1])
+    expect shown(people.ann) == ["2: A0100 B150", "1: A99 A201"]
+    expect items_of<OwnMachine>(people.ann, "/my/machines?limit=1", "machines")
+        .map(one => one.serial)
+      == ["A99", "A0100", "B150", "A201"]
   })
 }
 

@@ -285,6 +285,27 @@ test "a reading outlasts a restart with a full disk" with scenarios {
   })
 }
 
+// This fails if `fingerprint` changes what it hashes, which would end every reading at an upgrade.
+test "a `next` that an earlier release gave out still works" with scenarios {
+  with_server(() => {
+    people = workshop.set_up()
+    people.publish(aria)
+    people.record(2, "SN-9")
+    people.refit("SN-9", "D1")
+    people.record(2, "SN-9")
+    people.record(1, "SN-10")
+    people.undo("SN-10", 1)
+
+    from = "6203831905c60de7da0350d5751183aa1363297be5252d6b79f1765820bdc3"
+      + "2a87a0c2f542926d1b679f419c9417a16d724eb092fc785f5f95db19a678"
+    var earlier = Cursor.read(from) else panic("the earlier `next` can't be read")
+
+    // A stamp is random, so only the one that this run saved will do.
+    earlier.start.stamp = Cursor.read(begin(people.ann, numbers: [3]))?.start.stamp
+    expect read_page(people.ann, own_list, "{earlier}", [1]) is none
+  })
+}
+
 test "a `next` from a release before stamps gets 409, and not 400" with scenarios {
   from = "6202821905e7da0258205adbfe5c02548ef30257def7aaa9738d097498fc" + "c51b6e1bd5386b31c028f1fe"
   with_server(() => expect_list_changed(workshop.set_up().ann, own_list, from))

@@ -1,5 +1,6 @@
 import tasks
 import server/scenarios { kill, start }
+import ./lists { shown }
 import ./people { People, try_record }
 import ./samples { aria }
 import ./scenes { hire, logged_in, with_server }
@@ -46,6 +47,24 @@ test "a remedy is refused unless its bulletin is in force for the machine" with 
     expect try_record(people.shop, 1, "SN-99").status() == 404
     expect people.shop.post("/machines/SN-10/remedies", `{}`).status() == 400
     expect people.ann.get("/machines/SN-10/remedies").int_at("remedies.size") == 0
+  })
+}
+
+test "once the last suspect part is out, its remedy is refused and the older bulletin is back"
+    with scenarios {
+  with_server(() => {
+    people = People()
+    people.register("SN-9", "ARIA", "ann", [("P1", "BATTERY", "B7")])
+    people.add_spare("P2", "BATTERY", "B8")
+    people.publish(aria)
+    people.publish(`[{"part":{"kind":"BATTERY","batch":"B7"}}]`, replaces: [1])
+    expect shown(people.ann) == ["2: SN-9"]
+
+    people.swap("SN-9", `{"removed":"P1","installed":"P2"}`)
+    reply = try_record(people.shop, 2, "SN-9")
+    expect reply.status() == 409 and reply.text_at("error") == "not_in_force"
+    expect people.engineer.get("/bulletins/2/progress").body == `{"open":0,"done":0}`
+    expect shown(people.ann) == ["1: SN-9"]
   })
 }
 

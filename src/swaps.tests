@@ -59,6 +59,24 @@ test "a swap that doesn't match the records changes nothing" with scenarios {
   })
 }
 
+test "a machine that has 100 parts takes another only in exchange" with scenarios {
+  with_server(() => {
+    people = People()
+    ids = List.filled_by(100, at => "P{at + 1}")
+    people.register("SN-9", "ARIA", "ann", ids.map(id => (id[..], "FAN"[..], "B1"[..])))
+    people.add_spare("P101", "FAN", "B1")
+
+    refusal = people.shop.post("/machines/SN-9/swaps", `{"installed":"P101"}`)
+    expect refusal.status() == 409 and refusal.text_at("error") == "conflict"
+    expect refusal.text_at("message") == "A machine can't have more than 100 parts."
+    expect people.shop.get("/parts/P101").json_at("machine") == "null"
+    expect history_of(people.shop, "SN-9") == "[]"
+
+    people.swap("SN-9", `{"removed":"P1","installed":"P101"}`)
+    expect people.ann.get("/machines/SN-9").int_at("parts.size") == 100
+  })
+}
+
 test "when two shops install the same spare at once, only one succeeds" with scenarios {
   with_server(() => {
     shops = [set_up().shop, hire("sue", "shop")]
@@ -224,6 +242,28 @@ test "a swap between two pages shifts nothing, and a `from` that isn't a `next` 
       for limit in [0, 201] {
         expect reader.get("/machines/SN-9/swaps?limit={limit}").status() == 400
       }
+    }
+  })
+}
+
+test "an owner's `next` and a shop's each start the other's history again" with scenarios {
+  with_server(() => {
+    people = People()
+    people.register("SN-9", "ARIA", "ann", [
+      ("P1", "FAN", "B1"),
+      ("P2", "FAN", "B1"),
+      ("P3", "FAN", "B1"),
+    ])
+    for part in ["P1", "P2", "P3"] { people.swap("SN-9", `{"removed":"@"}`.replace("@", part)) }
+
+    path = "/machines/SN-9/swaps?limit=1"
+    for (reader, other) in [(people.ann, people.shop), (people.shop, people.ann)] {
+      first = reader.get(path)
+      expect first.text_at("swaps.0.removed") == "P3"
+
+      second = "{path}&from={first.text_at("next")}"
+      expect reader.get(second).text_at("swaps.0.removed") == "P2"
+      expect other.get(second).text_at("swaps.0.removed") == "P3"
     }
   })
 }
