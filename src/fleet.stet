@@ -23,8 +23,8 @@ pub spec fn are_in_order(machines: [FittedMachine]) -> Bool {
 
 spec fn is_member(machine: FittedMachine, group: Group) -> Bool {
   (group.model is none or group.model == some(machine.model))
-    and ((group.kind is none and group.batch is none) or any part in machine.parts {
-      group.kind == some(part.kind) and group.batch == some(part.batch)
+    and ((group.kind is none and group.batch is none) or any fitted in machine.parts {
+      group.kind == some(fitted.part.kind) and group.batch == some(fitted.part.batch)
     })
 }
 
@@ -84,7 +84,8 @@ fn groups_of(machine: FittedMachine) -> List<Group> {
     Group { model: machine.model, kind: none, batch: none },
   ]
 
-  for part in machine.parts {
+  for fitted in machine.parts {
+    part = fitted.part
     groups.push(Group { model: none, kind: part.kind, batch: part.batch })
     groups.push(Group { model: machine.model, kind: part.kind, batch: part.batch })
   }

@@ -1,5 +1,4 @@
 // A machine as it's now fitted, which is all that a bulletin is judged against.
-import bytes { Bytes }
 import json { Json }
 import ./labels { Code, Serial }
 
@@ -13,13 +12,15 @@ pub Part is Json
 pub type NewPart = Part
   where Text(it.id) != "." and Text(it.id) != "..", "can't have . or .. as its id"
 
-// `fitted_after` has, for each of `parts`, the number of the last remedy that the machine had
-// before that part went in.
-pub data FittedMachine {
-  serial: Serial,
-  model: Code,
-  parts: List<Part>,
-  fitted_after: List<Int> = [],
-}
+// `fitted_after` is the number of the last remedy that the machine had before the part went in.
+pub data FittedPart { part: Part, fitted_after: Int }
 
-pub FittedMachine is Bytes { skip fitted_after }
+// Whether the part has stayed in its machine since the remedy with this number. A remedy that had
+// the part counts for it only as long as that's so.
+pub fn FittedPart.has_stayed_since(self, remedy: Int) -> Bool { @fitted_after < remedy }
+
+pub data FittedMachine { serial: Serial, model: Code, parts: List<FittedPart> }
+
+pub spec fn has_part(machine: FittedMachine, part: Part) -> Bool {
+  any fitted in machine.parts { fitted.part == part }
+}

@@ -8,7 +8,7 @@ import sha256 { Sha256 }
 import ./coverage { is_in_force, replaces }
 import ./fleet { Fleet }
 import ./hardware { FittedMachine, Part }
-import ./labels { Code }
+import ./labels { Code, Serial }
 import ./state { Stamp, State }
 import ./status { counts_for, is_done_by, is_open, is_remedy_for }
 import ./suspects { descends, has_all_replaced, is_suspect_for }
@@ -83,10 +83,21 @@ pub spec fn has_stamp(state: State, edition: Int, stamp: Stamp?) -> Bool {
   stamp is not none and state.stamps.row(edition) == stamp
 }
 
+// What's hashed of a machine. It leaves out when each part was fitted, because a part that goes out
+// and back changes a list only if a remedy counted for it, which `add_remedies` covers. Changing
+// these bytes, even by renaming a field, would end every reading that's under way.
+data HashedMachine is Bytes { serial: Serial, model: Code, parts: List<HashedPart> }
+data HashedPart { id: Str, kind: Str, batch: Str }
+
+fn hashed(part: Part) -> HashedPart {
+  HashedPart { id: Str(part.id), kind: Str(part.kind), batch: Str(part.batch) }
+}
+
 fn fingerprint(state: State, machines: [FittedMachine]) -> [u8; 32] {
   var hash = Sha256.new()
   for machine in machines {
-    hash.add(bytes.encode(machine))
+    parts = machine.parts.map(fitted => hashed(fitted.part))
+    hash.add(bytes.encode(HashedMachine { serial: machine.serial, model: machine.model, parts }))
     add_remedies(edit hash, state, machine)
   }
 
@@ -98,14 +109,16 @@ fn add_remedies(edit hash: Sha256, state: State, machine: FittedMachine) {
   if state.remedies.count_under(machine.serial) == 0 { return }
 
   var positions = Map<Code, Int>()
-  for at, part in machine.parts { positions[part.id] = at }
+  for at, fitted in machine.parts { positions[fitted.part.id] = at }
   for row in state.remedies.all().under(machine.serial) {
     recorded = row.key().1
     summary = row.read(remedy => {
       var counted = List.filled(machine.parts.size, false)
       if remedy.undone_at is not none { return none }
       for id in remedy.parts {
-        if positions.get(id) is some(at) { counted[at] = machine.fitted_after[at] < recorded }
+        if positions.get(id) is some(at) {
+          counted[at] = machine.parts[at].has_stayed_since(recorded)
+        }
       }
 
       some((remedy.bulletin, copy remedy.model, counted))
@@ -176,7 +189,8 @@ pub spec fn is_as_it_was(
 ) -> Bool {
   now.serial == was.serial
     and now.model == was.model
-    and now.parts == was.parts
+    and now.parts.size == was.parts.size
+    and (every at, fitted in now.parts { fitted.part == was.parts[at].part })
     and every recorded: Int {
       (every number: Int {
         is_remedy_for(later, number, now, recorded) == is_remedy_for(first, number, was, recorded)

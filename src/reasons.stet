@@ -1,6 +1,6 @@
 // Why a bulletin is aimed at a machine.
 import json { Json }
-import ./hardware { FittedMachine, Part }
+import ./hardware { FittedMachine, has_part, Part }
 import ./labels { Code }
 import ./targets { hitting, is_from, is_hit, is_in_range, SerialRange, Target }
 
@@ -31,12 +31,15 @@ fn suspects_in(machine: FittedMachine, hits: [read Target]) -> List<Part> {
   claim every targets: List<Target> {
     if hits == hitting(machine, targets) {
       every part: Part {
-        result.has(part) == (machine.parts.has(part) and is_suspect(part, machine, targets))
+        result.has(part) == (has_part(machine, part) and is_suspect(part, machine, targets))
       }
     }
   }
 
-  machine.parts.filter(part => hits.any(target => target.part is some(batch) and batch.has(part)))
+  machine.parts.filter_map(fitted => {
+    is_named = hits.any(target => target.part is some(batch) and batch.has(fitted.part))
+    if is_named { fitted.part } else { none }
+  })
 }
 
 // The reason isn't empty, is true of the machine, comes from targets that hit it, and leaves out
@@ -61,10 +64,10 @@ pub spec fn explains(reason: Reason, machine: FittedMachine, targets: [Target]) 
       every target in targets { not is_hit_by_range(machine, target) }
     })
     and (every part in reason.parts {
-      machine.parts.has(part) and is_suspect(part, machine, targets)
+      has_part(machine, part) and is_suspect(part, machine, targets)
     })
-    and (every part in machine.parts {
-      if is_suspect(part, machine, targets) { reason.parts.has(part) }
+    and (every fitted in machine.parts {
+      if is_suspect(fitted.part, machine, targets) { reason.parts.has(fitted.part) }
     })
 }
 

@@ -60,8 +60,8 @@ fn parts_to_remedy(state: State, bulletin: Int, machine: FittedMachine) -> List<
   claim succeeds == is_open(state, bulletin, machine)
   claim if succeeds {
     every id: Code {
-      result.has(id) == any part in machine.parts {
-        part.id == id and is_suspect_for(state, bulletin, machine, part)
+      result.has(id) == any fitted in machine.parts {
+        fitted.part.id == id and is_suspect_for(state, bulletin, machine, fitted.part)
       }
     }
   }
@@ -77,8 +77,8 @@ fn parts_to_remedy(state: State, bulletin: Int, machine: FittedMachine) -> List<
 
   marks = suspects.marks_for(state, bulletin, fleet)[0]
   var ids = List<Code>()
-  for at, part in machine.parts {
-    if marks[at] { ids.push(part.id) }
+  for at, fitted in machine.parts {
+    if marks[at] { ids.push(fitted.part.id) }
   }
 
   ids

@@ -1,6 +1,6 @@
 // Short ways for a test to write values.
 import json
-import ./hardware { FittedMachine, Part }
+import ./hardware { FittedMachine, FittedPart, Part }
 import ./labels { Code, Serial }
 import ./state { Bulletin, Targets }
 
@@ -16,12 +16,10 @@ pub fn machine(number: Str, model: Str, parts: [(Str, Str, Str)] = []) -> Fitted
   FittedMachine {
     serial: serial(number),
     model: code(model),
-    parts: parts.map(((id, kind, batch)) => Part {
-      id: code(id),
-      kind: code(kind),
-      batch: code(batch),
+    parts: parts.map(((id, kind, batch)) => FittedPart {
+      part: Part { id: code(id), kind: code(kind), batch: code(batch) },
+      fitted_after: 0,
     }),
-    fitted_after: parts.map(_ => 0),
   }
 }
 

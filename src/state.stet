@@ -4,7 +4,7 @@ import server/saved_state { Tx }
 import server/store
 import ./changes
 import ./fleet { are_in_order }
-import ./hardware { FittedMachine, NewPart, Part }
+import ./hardware { FittedMachine, FittedPart, NewPart, Part }
 import ./labels { Code, Serial }
 import ./readings { comes_after }
 import ./suspects { has_all_replaced }
@@ -152,16 +152,16 @@ pub spec fn is_fitted_as(
 ) -> Bool {
   fitted.serial == serial
     and fitted.model == machine.model
-    and (every at, part in fitted.parts {
-      state.parts.row(part.id) is some(record)
+    and (every one in fitted.parts {
+      state.parts.row(one.part.id) is some(record)
         and record.machine == some(serial)
-        and record.kind == part.kind
-        and record.batch == part.batch
-        and fitted.fitted_after.get(at) == some(record.fitted_after)
+        and record.kind == one.part.kind
+        and record.batch == one.part.batch
+        and record.fitted_after == one.fitted_after
     })
     and (every id: Code {
       if state.parts.row(id) is some(record) and record.machine == some(serial) {
-        any part in fitted.parts { part.id == id }
+        any one in fitted.parts { one.part.id == id }
       }
     })
 }
@@ -175,13 +175,12 @@ pub fn State.parts_in(self, serial: Serial) -> List<(Code, PartRecord)> {
 pub fn State.fitted(self, serial: Serial, machine: Machine) -> FittedMachine {
   claim is_fitted_as(self, serial, machine, result)
 
-  records = @parts_in(serial)
-  FittedMachine {
-    serial,
-    model: machine.model,
-    parts: records.map(((id, record)) => record.as_part(id)),
-    fitted_after: records.map(((_, record)) => record.fitted_after),
-  }
+  parts = @parts_in(serial).map(((id, record)) => FittedPart {
+    part: record.as_part(id),
+    fitted_after: record.fitted_after,
+  })
+
+  FittedMachine { serial, model: machine.model, parts }
 }
 
 spec fn are_its_parts(state: State, serial: Serial, rows: [(Code, PartRecord)]) -> Bool {

@@ -2,7 +2,7 @@
 // campaigns and shops all ask here, so they agree.
 import ./coverage { covers, InForce, is_in_force, replaces, targets_of }
 import ./fleet { Fleet }
-import ./hardware { FittedMachine, Part }
+import ./hardware { FittedMachine, FittedPart, has_part, Part }
 import ./labels { Code }
 import ./reasons { is_suspect }
 import ./state { is_fitted_as, Machine, State }
@@ -17,8 +17,10 @@ pub spec fn is_done(state: State, number: Int, machine: FittedMachine) -> Bool {
 
 // `recorded` is the number of one of the machine's remedies.
 pub spec fn is_done_by(state: State, number: Int, machine: FittedMachine, recorded: Int) -> Bool {
-  is_remedy_for(state, number, machine, recorded) and every at, part in machine.parts {
-    if is_suspect_for(state, number, machine, part) { counts_for(state, machine, recorded, at) }
+  is_remedy_for(state, number, machine, recorded) and every at, fitted in machine.parts {
+    if is_suspect_for(state, number, machine, fitted.part) {
+      counts_for(state, machine, recorded, at)
+    }
   }
 }
 
@@ -38,10 +40,9 @@ pub spec fn is_remedy_for(
 pub spec fn counts_for(state: State, machine: FittedMachine, recorded: Int, at: Int) -> Bool {
   state.remedies.row((machine.serial, recorded)) is some(remedy)
     and remedy.undone_at is none
-    and machine.parts.get(at) is some(part)
-    and remedy.parts.has(part.id)
-    and machine.fitted_after.get(at) is some(after)
-    and after < recorded
+    and machine.parts.get(at) is some(fitted)
+    and remedy.parts.has(fitted.part.id)
+    and fitted.fitted_after < recorded
 }
 
 pub spec fn is_open(state: State, number: Int, machine: FittedMachine) -> Bool {
@@ -110,7 +111,7 @@ fn status_of(state: State, number: Int, machine: FittedMachine, marks: [Bool]) -
   // There's no limit on remedies, so they're read where they are, and not copied.
   for recorded in remedies_for(state, number, machine) {
     is_enough = state.remedies.read((machine.serial, recorded), remedy => {
-      remedy.model == machine.model and answers_for(remedy.parts, recorded, machine, marks)
+      remedy.model == machine.model and answers_for(remedy.parts, recorded, machine.parts, marks)
     })
 
     prove (is_enough == some(true)) == is_done_by(state, number, machine, recorded)
@@ -120,24 +121,22 @@ fn status_of(state: State, number: Int, machine: FittedMachine, marks: [Bool]) -
   :open
 }
 
-// Whether each marked part is one of a remedy's `ids`, and was fitted before it.
-fn answers_for(ids: [Code], recorded: Int, machine: FittedMachine, marks: [Bool]) -> Bool {
-  proved require marks.size == machine.parts.size
-  claim result == every at, part in machine.parts {
-    if marks[at] {
-      ids.has(part.id) and machine.fitted_after.get(at) is some(after) and after < recorded
-    }
+// Whether a remedy, which has the parts `ids`, still counts for each of the marked parts.
+fn answers_for(ids: [Code], recorded: Int, parts: [FittedPart], marks: [Bool]) -> Bool {
+  proved require marks.size == parts.size
+  claim result == every at, fitted in parts {
+    if marks[at] { ids.has(fitted.part.id) and fitted.fitted_after < recorded }
   }
 
   // A remedy has its parts in the machine's order, so each search goes on from the last.
   var next = 0
-  for at, part in machine.parts {
+  for at, fitted in parts {
     invariant 0 <= next <= ids.size
 
     if not marks[at] { continue }
-    if machine.fitted_after[at] >= recorded { return false }
-    while next < ids.size and ids[next] != part.id { next += 1 }
-    if next == ids.size and not ids.has(part.id) { return false }
+    if not fitted.has_stayed_since(recorded) { return false }
+    while next < ids.size and ids[next] != fitted.part.id { next += 1 }
+    if next == ids.size and not ids.has(fitted.part.id) { return false }
   }
 
   true
@@ -152,7 +151,7 @@ pub proof fn an_unremedied_part_is_warned_of(
   part: Part,
   registered: Machine,
 ) {
-  require machine.parts.has(part), is_suspect(part, machine, targets_of(state, number))
+  require has_part(machine, part), is_suspect(part, machine, targets_of(state, number))
   require is_fitted_as(state, machine.serial, registered, machine)
   require every recorded: Int {
     if state.remedies.row((machine.serial, recorded)) is some(remedy)

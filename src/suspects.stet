@@ -24,8 +24,8 @@ pub spec fn is_suspect_for(state: State, number: Int, machine: FittedMachine, pa
 
 // `marks` says of each of the machine's parts whether it's suspect.
 pub spec fn are_suspects(marks: [Bool], state: State, number: Int, machine: FittedMachine) -> Bool {
-  marks.size == machine.parts.size and every at, part in machine.parts {
-    marks[at] == is_suspect_for(state, number, machine, part)
+  marks.size == machine.parts.size and every at, fitted in machine.parts {
+    marks[at] == is_suspect_for(state, number, machine, fitted.part)
   }
 }
 
@@ -40,17 +40,16 @@ pub fn marks_for(state: State, number: Int, fleet: Fleet) -> List<List<Bool>> {
     invariant marks.size == at
 
     prove every part: Part {
-      reaches(reach, Batch { kind: part.kind, batch: part.batch }, at)
-        == is_suspect_for(state, number, machine, part)
+      reaches(reach, batch_of(part), at) == is_suspect_for(state, number, machine, part)
     }
 
-    marks.push(
-      machine.parts.map(part => reaches(reach, Batch { kind: part.kind, batch: part.batch }, at))
-    )
+    marks.push(machine.parts.map(fitted => reaches(reach, batch_of(fitted.part), at)))
   }
 
   marks
 }
+
+fn batch_of(part: Part) -> Batch { Batch { kind: part.kind, batch: part.batch } }
 
 // For each batch, the positions of the machines that a target which names it hits. However many
 // targets there are, it has no more positions than the fleet has parts.

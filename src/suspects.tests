@@ -19,8 +19,8 @@ fn suspects_of(bulletins: [Bulletin]) -> List<Text> {
   marks = marks_for(state, bulletins.size, Fleet(machines))
   List.filled_by(machines.size, at => {
     var ids = List<Text>()
-    for i, part in machines[at].parts {
-      if marks[at][i] { ids.push("{part.id}") }
+    for i, fitted in machines[at].parts {
+      if marks[at][i] { ids.push("{fitted.part.id}") }
     }
 
     ids.join(" ")

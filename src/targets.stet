@@ -33,7 +33,7 @@ pub spec fn is_hit(machine: FittedMachine, target: Target) -> Bool {
   (if target.model is some(model) { machine.model == model } else { true })
     and (if target.serials is some(range) { is_in_range(machine.serial, range) } else { true })
     and (if target.part is some(batch) {
-      any part in machine.parts { is_from(part, batch) }
+      any fitted in machine.parts { is_from(fitted.part, batch) }
     } else {
       true
     })
@@ -46,8 +46,8 @@ pub spec fn hitting(machine: FittedMachine, targets: [Target]) -> [Target] {
 // Whatever machine a part goes into, a target that names only its batch is there too.
 pub proof fn a_batch_is_hit_anywhere(target: Target, machine: FittedMachine) {
   require target.model is none and target.serials is none
-  claim is_hit(machine, target) == any part in machine.parts {
-    target.part?.kind == some(part.kind) and target.part?.batch == some(part.batch)
+  claim is_hit(machine, target) == any fitted in machine.parts {
+    target.part?.kind == some(fitted.part.kind) and target.part?.batch == some(fitted.part.batch)
   }
 }
 
