@@ -1,6 +1,7 @@
 // Which machines a bulletin is in force for, once newer ones have replaced it for some.
 import ./fleet { Fleet }
 import ./hardware { FittedMachine }
+import ./replacements { descends, replaces }
 import ./state { State }
 import ./targets { is_hit, Target }
 
@@ -15,10 +16,6 @@ pub spec fn targets_of(state: State, number: Int) -> [Target] {
 
 pub spec fn covers(state: State, number: Int, machine: FittedMachine) -> Bool {
   any target in targets_of(state, number) { is_hit(machine, target) }
-}
-
-pub spec fn replaces(state: State, newer: Int, older: Int) -> Bool {
-  newer > older and state.bulletins.row(newer) is some(bulletin) and bulletin.replaces.has(older)
 }
 
 // A replacement counts even where it has been replaced in its turn, or the oldest advice would
@@ -92,8 +89,8 @@ fn are_replaced(state: State, number: Int, fleet: Fleet) -> List<Bool> {
     }
   }
 
-  replacements = state.bulletins.all_with_key(it => it.replaces, number).keys()
-  newer_ones = replacements.filter(newer => newer > number)
+  numbers = state.bulletins.all_with_key(it => it.replaces, number).keys()
+  newer_ones = numbers.filter(newer => newer > number)
   prove every newer: Int { newer_ones.has(newer) == replaces(state, newer, number) }
 
   // There's no limit on replacements, so only one's targets are held at a time.
@@ -109,26 +106,22 @@ fn are_replaced(state: State, number: Int, fleet: Fleet) -> List<Bool> {
   marks
 }
 
-// The bulletin is in force for the machine, or one that descends from it by replacements is.
-spec fn is_warned(state: State, number: Int, machine: FittedMachine) -> Bool {
-  decreases Int.max_value() - number
-
-  is_in_force(state, number, machine) or any newer: Int {
-    replaces(state, newer, number) and is_warned(state, newer, machine)
-  }
-}
-
 // However bulletins replace one another, a machine with a known fault is never left with no
 // warning.
 pub proof fn no_fault_goes_unwarned(state: State, number: Int, machine: FittedMachine) {
+  require covers(state, number, machine)
   decreases Int.max_value() - number
-  claim if covers(state, number, machine) { is_warned(state, number, machine) }
+  claim any newer: Int {
+    newer >= number and descends(state, newer, number) and is_in_force(state, newer, machine)
+  }
 
-  prove every newer: Int {
-    if replaces(state, newer, number) and covers(state, newer, machine) {
-      is_warned(state, newer, machine)
+  prove every between: Int {
+    if replaces(state, between, number) and covers(state, between, machine) {
+      any newer: Int {
+        newer >= between and descends(state, newer, between) and is_in_force(state, newer, machine)
+      }
     }
   } by {
-    no_fault_goes_unwarned(state, newer, machine)
+    no_fault_goes_unwarned(state, between, machine)
   }
 }

@@ -12,9 +12,9 @@ import ./labels { Code, Serial }
 import ./paging { PageSize, Paging }
 import ./readings { comes_after, Cursor, has_no_news, has_stamp, is_as_it_was, may_go_on, start_at }
 import ./reasons { explains, Reason, reason_for }
+import ./replacements { has_all_replaced }
 import ./state { Bulletin, database, State }
 import ./status { is_open }
-import ./suspects { has_all_replaced }
 import ./targets { hitting, Target }
 
 pub fn add_routes(edit router: http.Router<Text>) {

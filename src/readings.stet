@@ -5,13 +5,14 @@ import bytes { Bytes }
 import codec
 import error
 import sha256 { Sha256 }
-import ./coverage { is_in_force, replaces }
+import ./coverage { is_in_force }
 import ./fleet { Fleet }
 import ./hardware { FittedMachine, Part }
 import ./labels { Code, Serial }
+import ./replacements { descends, has_all_replaced }
 import ./state { Stamp, State }
 import ./status { counts_for, is_done_by, is_open, is_remedy_for }
-import ./suspects { descends, has_all_replaced, is_suspect_for }
+import ./suspects { is_suspect_for }
 import ./targets { is_hit, Target }
 
 // What a reading's first page was worked out from. `machines` is a hash of just the list's own, so

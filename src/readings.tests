@@ -10,8 +10,8 @@ import ./lists { Listed, numbers_by_page, shown }
 import ./main
 import ./people { People }
 import ./samples { aria, brio }
-import ./state { Bulletin, Machine, Title }
 import ./scenes { admin_settings, back_up, draft, logged_in, restore, with_server }
+import ./state { Bulletin, Machine, Title }
 import ./workshop
 
 const own_list = "/my/bulletins"

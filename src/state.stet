@@ -7,7 +7,7 @@ import ./fleet { are_in_order }
 import ./hardware { FittedMachine, FittedPart, NewPart, Part }
 import ./labels { Code, Serial }
 import ./readings { comes_after }
-import ./suspects { has_all_replaced }
+import ./replacements { has_all_replaced }
 import ./targets { Target }
 
 // `owner` is a member's id.

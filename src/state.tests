@@ -1,7 +1,7 @@
 // These tests break each rule in `State.rules` on purpose. The routes never do, so nothing else
 // would notice if a rule were weakened or removed.
-import ./samples { bulletin, code, serial }
 import ./access { Role }
+import ./samples { bulletin, code, serial }
 
 fn is_allowed(role: Role, make_edit: fn(edit State)) -> Bool {
   broken_rule(role, make_edit) is none

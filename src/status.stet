@@ -1,12 +1,13 @@
 // Whether a bulletin that's in force for a machine is still open there, or is done. Owners' lists,
 // campaigns and shops all ask here, so they agree.
-import ./coverage { covers, InForce, is_in_force, replaces, targets_of }
+import ./coverage { InForce, is_in_force, targets_of }
 import ./fleet { Fleet }
 import ./hardware { FittedMachine, FittedPart, has_part, Part }
 import ./labels { Code }
 import ./reasons { is_suspect }
+import ./replacements { descends }
 import ./state { is_fitted_as, Machine, State }
-import ./suspects { are_suspects, descends, is_suspect_for }
+import ./suspects { are_suspects, is_suspect_for }
 
 pub type Status = open | done
 
@@ -164,23 +165,5 @@ pub proof fn an_unremedied_part_is_warned_of(
     descends(state, newer, number) and is_open(state, newer, machine)
   }
 
-  a_descendant_is_in_force(state, number, machine)
-}
-
-proof fn a_descendant_is_in_force(state: State, number: Int, machine: FittedMachine) {
-  require covers(state, number, machine)
-  decreases Int.max_value() - number
-  claim any newer: Int {
-    newer >= number and descends(state, newer, number) and is_in_force(state, newer, machine)
-  }
-
-  prove every between: Int {
-    if replaces(state, between, number) and covers(state, between, machine) {
-      any newer: Int {
-        newer >= between and descends(state, newer, between) and is_in_force(state, newer, machine)
-      }
-    }
-  } by {
-    a_descendant_is_in_force(state, between, machine)
-  }
+  coverage.no_fault_goes_unwarned(state, number, machine)
 }
