@@ -10,9 +10,8 @@ import ./fleet { Fleet }
 import ./hardware { FittedMachine }
 import ./labels { Code, Serial }
 import ./paging { PageSize, Paging }
-import ./readings { comes_after, Cursor, has_no_news, has_stamp, is_as_it_was, may_go_on, start_at }
+import ./readings { Cursor, may_go_on, start_at }
 import ./reasons { explains, Reason, reason_for }
-import ./replacements { has_all_replaced }
 import ./state { Bulletin, database, State }
 import ./status { is_open }
 import ./targets { hitting, Target }
@@ -114,13 +113,13 @@ fn notice(state: State, number: Int, fleet: Fleet) -> Notice? {
   Notice { number, title, fault, remedy, published_at, machines }
 }
 
-spec fn concerns(state: State, number: Int, machines: [FittedMachine]) -> Bool {
+pub spec fn concerns(state: State, number: Int, machines: [FittedMachine]) -> Bool {
   any machine in machines { is_open(state, number, machine) }
 }
 
 // The notice has its bulletin's words and date. It names once each of the machines that the
 // bulletin is open for, with its model and the reason, and names no other.
-spec fn is_right(shown: Notice, state: State, machines: [FittedMachine]) -> Bool {
+pub spec fn is_right(shown: Notice, state: State, machines: [FittedMachine]) -> Bool {
   opaque  // The proofs about pages don't need these details.
 
   state.bulletins.row(shown.number) is some(bulletin)

@@ -1,19 +1,15 @@
 // A reading is the first page of a list of bulletins, and the pages that `next` leads to from it.
 // It goes on only while the list is what it was at that first page. Nothing is saved for a reading,
-// since its cursor has all that it takes to tell.
+// since its cursor has all that it takes to tell. reading_proofs.stet shows that that's enough.
 import bytes { Bytes }
 import codec
 import error
 import sha256 { Sha256 }
-import ./coverage { is_in_force }
 import ./fleet { Fleet }
 import ./hardware { FittedMachine, Part }
 import ./labels { Code, Serial }
-import ./replacements { descends, has_all_replaced }
 import ./state { Stamp, State }
-import ./status { counts_for, is_done_by, is_open, is_remedy_for }
-import ./suspects { is_suspect_for }
-import ./targets { is_hit, Target }
+import ./targets { is_hit }
 
 // What a reading's first page was worked out from. `machines` is a hash of just the list's own, so
 // a cursor says nothing of anyone else's. A cursor from before there were stamps has none.
@@ -37,8 +33,6 @@ pub fn cursor_in(from: Str) -> Cursor? {
   if from.is_empty() { return none }
   error.check_field("from", Cursor.read(from), "must be the `next` of the page before")
 }
-
-pub proof fn a_next_reads_back(next: Cursor) { claim cursor_in(next.text()) == some(next) }
 
 // Begins a reading, or goes on with the cursor's. Fails with 409 if its list may have changed.
 pub fn start_of(state: State, fleet: Fleet, from: Cursor?) -> Start {
@@ -158,100 +152,4 @@ spec fn is_news(state: State, number: Int, machines: [FittedMachine], edition: I
     and any machine in machines {
       any target in bulletin.targets { is_hit(machine, target) }
     }
-}
-
-// Each bulletin that's been published or withdrawn since `first` has a later edition.
-pub spec fn comes_after(later: State, first: State) -> Bool {
-  later.edition >= first.edition and every number: Int {
-    later.bulletins.row(number) == first.bulletins.row(number)
-      or (later.bulletins.row(number) is some(now)
-        and first.edition < now.edition <= later.edition
-        and (if first.bulletins.row(number) is some(was) {
-          was.targets == now.targets and was.replaces == now.replaces
-        } else {
-          true
-        }))
-  }
-}
-
-// `State.rules` proves that of each change, so it holds after any number of them.
-pub proof fn changes_add_up(first: State, before: State, after: State) {
-  require comes_after(before, first), comes_after(after, before)
-  claim comes_after(after, first)
-}
-
-// The machine has the same model and parts in both states, and its remedies count for the same.
-// That's what `fingerprint` is there to notice.
-pub spec fn is_as_it_was(
-  later: State,
-  now: FittedMachine,
-  first: State,
-  was: FittedMachine,
-) -> Bool {
-  now.serial == was.serial
-    and now.model == was.model
-    and now.parts.size == was.parts.size
-    and (every at, fitted in now.parts { fitted.part == was.parts[at].part })
-    and every recorded: Int {
-      (every number: Int {
-        is_remedy_for(later, number, now, recorded) == is_remedy_for(first, number, was, recorded)
-      })
-        and (every at: Int {
-          counts_for(later, now, recorded, at) == counts_for(first, was, recorded, at)
-        })
-    }
-}
-
-// News that's aimed at none of the machines opens and closes nothing for them.
-pub proof fn stays_open(
-  first: State,
-  later: State,
-  machines: [FittedMachine],
-  now: FittedMachine,
-  was: FittedMachine,
-  number: Int,
-) {
-  require has_all_replaced(first), comes_after(later, first), is_as_it_was(later, now, first, was)
-  require has_no_news(later, machines, first.edition), machines.has(now)
-  claim is_open(later, number, now) == is_open(first, number, was)
-
-  prove every target: Target { is_hit(now, target) == is_hit(was, target) }
-  prove is_in_force(later, number, now) == is_in_force(first, number, was)
-
-  if is_in_force(first, number, was) {
-    prove every older: Int {
-      descends(later, number, older) == descends(first, number, older)
-    } by {
-      lineage_is_fixed(first, later, number, older)
-    }
-
-    prove every part: Part {
-      is_suspect_for(later, number, now, part) == is_suspect_for(first, number, was, part)
-    }
-
-    prove every recorded: Int {
-      is_done_by(later, number, now, recorded) == is_done_by(first, number, was, recorded)
-    }
-  }
-}
-
-proof fn lineage_is_fixed(first: State, later: State, number: Int, older: Int) {
-  require has_all_replaced(first), comes_after(later, first)
-  require first.bulletins.row(number) is not none
-  decreases number - older
-  claim descends(later, number, older) == descends(first, number, older)
-  claim if descends(first, number, older) { first.bulletins.row(older) is not none }
-
-  prove every between: Int {
-    if older < between <= number {
-      descends(later, number, between) == descends(first, number, between)
-        and if descends(first, number, between) {
-          first.bulletins.row(between) is not none
-        } else {
-          true
-        }
-    }
-  } by {
-    lineage_is_fixed(first, later, number, between)
-  }
 }

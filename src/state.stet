@@ -6,7 +6,7 @@ import ./changes
 import ./fleet { are_in_order }
 import ./hardware { FittedMachine, FittedPart, NewPart, Part }
 import ./labels { Code, Serial }
-import ./readings { comes_after }
+import ./reading_proofs { comes_after }
 import ./replacements { has_all_replaced }
 import ./targets { Target }
 
