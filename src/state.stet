@@ -1,4 +1,7 @@
-// The stored data, and the rules that every change to it follows.
+// The data that's saved. Its indexes are in indexes.stet, and the rules that every change to it
+// follows are in state_rules.stet.
+part indexes, state_rules
+
 import error
 import server/saved_state { Tx }
 import server/store
@@ -12,13 +15,6 @@ import ./targets { Target }
 
 // `owner` is a member's id.
 pub data Machine { model: Code, owner: Text? }
-pub data MachineIndexes { owner: store.Index<Text> }
-
-pub MachineIndexes is store.Indexes<Serial, Machine> {
-  fn add_keys(edit self, _serial: Serial, machine: Machine) {
-    if machine.owner is some(id) { @owner.add(id) }
-  }
-}
 
 // Where a part is fitted is recorded here alone, so it can't be in two machines. A spare, or a part
 // that has been taken out, is in none. `fitted_after` is the number of the last remedy that the
@@ -26,14 +22,6 @@ pub MachineIndexes is store.Indexes<Serial, Machine> {
 pub data PartRecord { kind: Code, batch: Code, machine: Serial?, fitted_after: Int = 0 }
 
 pub fn PartRecord.as_part(self, id: Code) -> Part { Part { id, kind: @kind, batch: @batch } }
-
-pub data PartIndexes { machine: store.Index<Serial> }
-
-pub PartIndexes is store.Indexes<Code, PartRecord> {
-  fn add_keys(edit self, _id: Code, part: PartRecord) {
-    if part.machine is some(serial) { @machine.add(serial) }
-  }
-}
 
 // One repair of `machine`. `recorded_by` is the id of the shop's member.
 pub data Swap {
@@ -43,22 +31,6 @@ pub data Swap {
   donor: Serial?,
   recorded_by: Text,
   at: Moment,
-}
-
-pub data SwapIndexes { machine: store.Index<Serial>, part: store.Index<Code> }
-
-pub SwapIndexes is store.Indexes<Text, Swap> {
-  fn add_keys(edit self, _id: Text, swap: Swap) {
-    claim every serial: Serial {
-      @machine.has(serial)
-        == ((old @machine).has(serial) or swap.machine == serial or swap.donor == some(serial))
-    }
-
-    @machine.add(swap.machine)
-    if swap.donor is some(serial) { @machine.add(serial) }
-    if swap.removed is some(id) { @part.add(id) }
-    if swap.installed is some(id) { @part.add(id) }
-  }
 }
 
 pub type Title = Text
@@ -85,23 +57,6 @@ pub data Bulletin {
   edition: Int = 0,
 }
 
-pub data BulletinIndexes { replaces: store.Index<Int>, edition: store.Index<Int> }
-
-pub BulletinIndexes is store.Indexes<Int, Bulletin> {
-  fn add_keys(edit self, _number: Int, bulletin: Bulletin) {
-    claim every older: Int {
-      @replaces.has(older) == ((old @replaces).has(older) or bulletin.replaces.has(older))
-    }
-
-    claim every key: Int {
-      @edition.has(key) == ((old @edition).has(key) or key == bulletin.edition)
-    }
-
-    for older in bulletin.replaces { @replaces.add(older) }
-    @edition.add(bulletin.edition)
-  }
-}
-
 // A bulletin's remedy, as a shop carried it out. Its key is its machine and its number there.
 // `model` and `parts` are the machine's model and suspect parts at that moment.
 pub data RemedyRecord {
@@ -111,15 +66,6 @@ pub data RemedyRecord {
   recorded_by: Text,
   at: Moment,
   undone_at: Moment? = none,
-}
-
-// `standing` finds the remedies that haven't been undone, by their machine and their bulletin.
-pub data RemedyIndexes { standing: store.Index<(Serial, Int)> }
-
-pub RemedyIndexes is store.Indexes<(Serial, Int), RemedyRecord> {
-  fn add_keys(edit self, key: (Serial, Int), remedy: RemedyRecord) {
-    if remedy.undone_at is none { @standing.add((key.0, remedy.bulletin)) }
-  }
 }
 
 // Random bytes that tell an edition from another with the same number, which there can be once a
@@ -321,115 +267,5 @@ spec fn only_disowns(before: State, after: State, member: Text) -> Bool {
       or (before.machines.row(serial) is some(was)
         and was.owner == some(member)
         and after.machines.row(serial) == some(Machine { ..was, owner: none }))
-  }
-}
-
-pub State is saved_state.Stored {
-  keeps_members = true
-
-  fn rules(before: State, after: State, edit tx: Tx) {
-    // A new table won't compile until it's listed here.
-    State { machines: _, parts: _, swaps: _, bulletins: _, remedies: _, edition: _, stamps: _ } =
-      after
-
-    nothing_removed =
-      tx.keeps_rule("a machine or a part is never removed", changes.remove_nothing(before, after))
-    proved require nothing_removed
-
-    machine_rights = tx.keeps_rule(
-      "only a registrar changes a machine, though its owner may give it up",
-      changes.may_edit_machines(before, after, tx.user_id, tx.role),
-    )
-    proved require machine_rights
-
-    part_rights = tx.keeps_rule(
-      "only a registrar describes a part, though a shop may add a spare",
-      changes.may_describe_parts(before, after, tx.role),
-    )
-    proved require part_rights
-
-    places_exist = tx.keeps_rule(
-      "a part is fitted only in a registered machine",
-      changes.fit_known_machines(before, after),
-    )
-    proved require places_exist
-
-    moves_recorded =
-      tx.keeps_rule("a part moves only as a new swap says", changes.record_moves(before, after))
-    proved require moves_recorded
-
-    swaps_carried_out = tx.keeps_rule(
-      "a new swap moves each part that it names",
-      changes.carry_out_swaps(before, after),
-    )
-    proved require swaps_carried_out
-
-    swap_rights = tx.keeps_rule(
-      "only a shop records a swap, and it's never changed",
-      changes.may_add_swaps(before, after, tx.role),
-    )
-    proved require swap_rights
-
-    bulletin_rights =
-      tx.keeps_rule("only an engineer publishes", changes.may_publish(before, after, tx.role))
-    proved require bulletin_rights
-
-    replaces_older = tx.keeps_rule(
-      "a bulletin replaces only older ones",
-      changes.replace_only_older(before, after),
-    )
-    proved require replaces_older
-
-    bulletins_fixed = tx.keeps_rule(
-      "a published bulletin is never changed, except to withdraw it for good",
-      changes.keep_bulletins(before, after),
-    )
-    proved require bulletins_fixed
-
-    editions_marked = tx.keeps_rule(
-      "a bulletin is published or withdrawn only in a new edition",
-      changes.mark_editions(before, after),
-    )
-    proved require editions_marked
-    if not tx.skips_proof {
-      proved require comes_after(after, before)
-      proved require if has_all_replaced(before) { has_all_replaced(after) }
-    }
-
-    editions_stamped = tx.keeps_rule(
-      "a new edition has a stamp, and no stamp is ever changed",
-      changes.stamp_editions(before, after),
-    )
-    proved require editions_stamped
-
-    remedy_rights = tx.keeps_rule(
-      "only a shop records or undoes a remedy",
-      changes.may_edit_remedies(before, after, tx.role),
-    )
-    proved require remedy_rights
-
-    remedies_fixed = tx.keeps_rule(
-      "a remedy is never removed or changed, except to undo it for good",
-      changes.keep_remedies(before, after),
-    )
-    proved require remedies_fixed
-
-    fittings_marked = tx.keeps_rule(
-      "a part that's fitted comes after its machine's remedies, and stays there",
-      changes.mark_fittings(before, after),
-    )
-    proved require fittings_marked
-
-    // A request may go over a quota, and then gets 409 with the message.
-    tx.guard_rule(
-      "a member owns at most 10,000 machines",
-      changes.fit_fleet_quota(before, after),
-      message: "That member already owns 10,000 machines.",
-    )
-    tx.guard_rule(
-      "a machine has at most 100 parts",
-      changes.fit_part_quota(before, after),
-      message: "A machine can't have more than 100 parts.",
-    )
   }
 }
