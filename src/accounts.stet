@@ -4,9 +4,11 @@ import json { Json }
 import server/account
 import server/http { Anyone, NoLimit, Request, Response, SignedIn, Staff }
 import server/members
+import server/saved_state { Tx }
 import server/verbs { Verbs }
 import ./access { Role }
-import ./state { database, State }
+import ./labels { Serial }
+import ./state { database, Machine, State }
 
 pub fn add_routes(edit router: http.Router<Text>) {
   router.write("POST /logout", log_out)
@@ -19,7 +21,7 @@ pub fn add_routes(edit router: http.Router<Text>) {
     group.write("DELETE /me", leave)
   })
 
-  members.on_removed(edit router, database, State.remove_member)
+  members.on_removed(edit router, database, remove_member)
 }
 
 // server/members limits the rate of these two itself.
@@ -47,6 +49,28 @@ fn log_out(caller: SignedIn<Text>, request: Request) -> Response {
 fn leave(caller: SignedIn<Text>, request: Request) -> Response {
   password = account.password_if_sent(request)
   members.delete_account(request, caller, password, database, password_grace: 600s)
+}
+
+// A member's machines stay in the register after they leave, with no owner. The library calls this
+// as that member.
+fn remove_member(edit state: State, edit tx: Tx, _member_id: Str) {
+  claim identical(state, State { ..old state, machines: state.machines })
+  claim only_disowns(old state, state, tx.user_id)
+
+  for serial in state.machines.all_with_key(it => it.owner, tx.user_id).keys() {
+    invariant only_disowns(old state, state, tx.user_id)
+
+    _ = state.machines.update(serial, machine => { machine.owner = none })
+  }
+}
+
+spec fn only_disowns(before: State, after: State, member: Text) -> Bool {
+  every serial: Serial {
+    after.machines.row(serial) == before.machines.row(serial)
+      or (before.machines.row(serial) is some(was)
+        and was.owner == some(member)
+        and after.machines.row(serial) == some(Machine { ..was, owner: none }))
+  }
 }
 
 data Appointment is Json { role: Role }

@@ -1,8 +1,8 @@
 import json
 import server/rules
-import server/saved_state
 import server/scenarios { anonymous, as_user, day, Reply, start, TestClient, wait }
 import ./main
+import ./samples
 import ./scenes { admin_settings, hire, logged_in, sign_up, with_server }
 
 test "only an admin gives out roles, and never their own" with scenarios {
@@ -31,6 +31,16 @@ test "an old session needs the password to delete the account" with scenarios {
     expect ann.delete("/me").status() == 403
     expect ann.call("DELETE", "/me", `{"password":"ann password"}`).status() == 204
   })
+}
+
+test "a removed member's machines have no owner, and other members keep theirs" {
+  var state = State {}, tx = saved_state.fake_tx("ann", Moment.epoch())
+  for (label, owner) in [("SN-1", "ann"), ("SN-2", "bo")] {
+    state.machines.put(samples.serial(label), Machine { model: samples.code("ARIA"), owner })
+  }
+
+  remove_member(edit state, edit tx, "ann")
+  expect state.machines.all().values().map(machine => machine.owner else "") == ["", "bo"]
 }
 
 test "the last admin may leave, and only a new name brings another" with scenarios {

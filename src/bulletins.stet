@@ -4,6 +4,7 @@ import json { Json }
 import server/http { Created, Reply, Request, Response, Staff }
 import server/verbs { Verbs }
 import ./access
+import ./editions
 import ./paging { Paging }
 import ./state { Bulletin, database, Prose, Replaced, Targets, Title }
 
@@ -62,7 +63,7 @@ fn publish(caller: Staff<Text>, request: Request, new: NewBulletin) -> Response 
       replaces,
       published_by: tx.user_id,
       published_at: tx.now,
-      edition: state.new_edition(),
+      edition: editions.new_edition(edit state),
     }
 
     state.bulletins.insert(number, bulletin)
@@ -78,7 +79,7 @@ fn withdraw(caller: Staff<Text>, request: Request, number: Int) -> Response {
     var bulletin = error.found(state.bulletins.get(number))
     if bulletin.withdrawn_at is none {
       bulletin.withdrawn_at = tx.now
-      bulletin.edition = state.new_edition()
+      bulletin.edition = editions.new_edition(edit state)
       state.bulletins.put(number, bulletin)
     }
 

@@ -7,6 +7,7 @@ import server/verbs { Verbs }
 import ./coverage { is_in_force }
 import ./fleet { Fleet }
 import ./labels { Serial }
+import ./lookups
 import ./notices { Affected, affected_by }
 import ./paging { Paging }
 import ./state { database, State }
@@ -44,7 +45,7 @@ fn Campaign.new(state: State, number: Int, batch_size: Int) -> Campaign {
 fn Campaign.follow(edit self, state: State, serial: Serial) -> Followed? {
   is_judged = @batch_end is some(end) and serial <= end
   if not is_judged {
-    machines = state.fitted_from(serial, @batch_size)
+    machines = lookups.fitted_from(state, serial, @batch_size)
     @batch = judge(state, @number, Fleet(machines))
     @batch_end = machines.last()?.serial
     @batch_size = min(@batch_size + @batch_size.ceil_div(4), max_batch_size)

@@ -2,6 +2,7 @@
 // between `before` and `after`.
 import ./access { Role }
 import ./labels { Code, Serial }
+import ./lookups
 import ./state { Bulletin, RemedyRecord, State }
 
 pub fn remove_nothing(before: State, after: State) -> Bool {
@@ -137,7 +138,7 @@ pub fn mark_fittings(before: State, after: State) -> Bool {
     part = now else return true
     serial = part.machine else return true
     if earlier.machine == part.machine { return part.fitted_after == earlier.fitted_after }
-    part.fitted_after == after.last_remedy(serial)
+    part.fitted_after == lookups.last_remedy(after, serial)
   })
 }
 

@@ -1,5 +1,7 @@
 // Builds large registers with long histories, for the tests of what an answer costs.
+import ./editions
 import ./labels { Code }
+import ./lookups
 import ./samples { bulletin, code, serial }
 import ./state { Bulletin, Machine, PartRecord, RemedyRecord, State }
 
@@ -24,7 +26,7 @@ pub fn register(count: Int, batches: [Text] = ["B7"], disks_each: Int = 100) -> 
 
 // Returns the bulletin's number.
 pub fn publish(edit state: State, targets: Str, replaces: [Int] = []) -> ignorable Int {
-  (number, edition) = (state.bulletins.size() + 1, state.new_edition())
+  (number, edition) = (state.bulletins.size() + 1, editions.new_edition(edit state))
   state.bulletins.insert(number, Bulletin { ..bulletin(targets, replaces), edition })
   number
 }
@@ -41,7 +43,7 @@ pub fn remedy_all(edit state: State, number: Int, undone_at: Moment? = none) {
       undone_at,
     }
 
-    state.remedies.insert((machine, state.last_remedy(machine) + 1), remedy)
+    state.remedies.insert((machine, lookups.last_remedy(state, machine) + 1), remedy)
   }
 }
 

@@ -7,7 +7,9 @@ import server/verbs { Verbs }
 import ./access
 import ./hardware { NewPart, Part }
 import ./labels { Code, Serial }
+import ./lookups
 import ./paging { Paging }
+import ./parts
 import ./state { database, Machine, State }
 
 pub fn add_routes(edit router: http.Router<Text>) {
@@ -21,8 +23,8 @@ pub fn add_routes(edit router: http.Router<Text>) {
 data MachineResponse is Json { serial: Serial, model: Code, parts: List<Part> }
 
 fn describe(state: State, serial: Serial, machine: Machine) -> MachineResponse {
-  parts = state.parts_in(serial).map(((id, record)) => record.as_part(id))
-  MachineResponse { serial, model: machine.model, parts }
+  fitted = lookups.parts_in(state, serial).map(((id, record)) => record.as_part(id))
+  MachineResponse { serial, model: machine.model, parts: fitted }
 }
 
 // Returns the id of the member who has this name, or none if no name is given.
@@ -41,7 +43,7 @@ fn register(caller: Staff<Text>, request: Request, new: NewMachine) -> Response 
 
     machine = Machine { model: new.model, owner: owner_named(tx, new.owner) }
     state.machines.insert(new.serial, machine)
-    state.add_parts(new.parts, new.serial)
+    parts.add_parts(edit state, new.parts, new.serial)
     Created(describe(state, new.serial, machine)).respond()
   })
 }

@@ -14,6 +14,7 @@ import ./access { Role }
 import ./accounts
 import ./bulletins
 import ./campaigns
+import ./editions
 import ./machines
 import ./notices
 import ./parts
@@ -40,10 +41,10 @@ fn sign_in(request: http.SignInRequest) -> auth.SignIn<Text> {
 // Data from before there were stamps has none for its edition, and a reading needs one. Other
 // starts make no change, so that they can still serve reads from a full disk.
 fn stamp_older_data() {
-  if database.state().is_stamped() { return }
+  if editions.is_stamped(database.state()) { return }
   database.change(rules.no_caller(), (state, tx) => {
     tx.allow_when_full()
-    state.stamp_edition()
+    editions.stamp_edition(edit state)
   })
 }
 

@@ -9,6 +9,7 @@ import ./coverage { is_in_force, targets_of }
 import ./fleet { Fleet }
 import ./hardware { FittedMachine }
 import ./labels { Code, Serial }
+import ./lookups
 import ./paging { PageSize, Paging }
 import ./readings { Cursor, may_go_on, start_at }
 import ./reasons { explains, Reason, reason_for }
@@ -57,7 +58,7 @@ pub data Notice {
 }
 
 fn list_own(caller: SignedIn<Text>, request: Request, wanted: Paging) -> Response {
-  database.read(request, state => notices(state, Fleet(state.owned_by(caller.id)), wanted))
+  database.read(request, state => notices(state, Fleet(lookups.owned_by(state, caller.id)), wanted))
 }
 
 fn list_for_machine(
@@ -67,7 +68,11 @@ fn list_for_machine(
   wanted: Paging,
 ) -> Response {
   database.read(request, state => {
-    notices(state, Fleet([state.fitted(serial, access.machine(state, caller, serial))]), wanted)
+    notices(
+      state,
+      Fleet([lookups.fitted_machine(state, serial, access.machine(state, caller, serial))]),
+      wanted,
+    )
   })
 }
 

@@ -1,6 +1,7 @@
 import sim
 import tasks
 import server/scenarios
+import ./editions
 import ./large
 import ./lists { items_of, numbers_by_page, shown }
 import ./people { People }
@@ -227,14 +228,14 @@ test "a long reading costs little behind many targets, even as others are publis
   misses = List.filled(299, `{"model":"BRIO"}`).join(",")
   (own, other) = (samples.bulletin("[{misses},\{\"model\":\"ARIA\"}]"), samples.bulletin(fan_9))
   var state = State {}, from: Cursor? = none
-  state.stamp_edition()
+  editions.stamp_edition(edit state)
   for number in 1..=2_000 { state.bulletins.insert(number, own) }
   for number in reverse 1..=2_000 {
     page = page_of(state, fleet, from, 1)
     expect page.bulletins.map(listed => listed.number) == [number]
     from = page.next
     if number % 100 == 0 {
-      edition = state.new_edition()
+      edition = editions.new_edition(edit state)
       state.bulletins.insert(2_000 + edition, Bulletin { ..other, edition })
     }
   }
@@ -246,7 +247,8 @@ test "a long reading costs little behind many targets, even as others are publis
 // the largest fleet, so this fails if it takes a thousandth of 30 seconds, or of a gigabyte.
 fn cheap_page(state: State) -> List<Text> {
   limits = tasks.Limits { cpu: :total(30ms), memory: 1 << 20 }
-  page = tasks.isolated(limits, () => page_of(state, Fleet(state.owned_by("ann")), none, 1))
+  page =
+    tasks.isolated(limits, () => page_of(state, Fleet(lookups.owned_by(state, "ann")), none, 1))
   expect page.next is none
   page.bulletins.map(
     shown => "{shown.number}: {shown.machines.map(one => "{one.serial}").join(" ")}"
@@ -286,7 +288,7 @@ fn cost_of_list(take state: State) -> Int {
   var from: Cursor? = none, listed = 0
   cost = sim.bytes_allocated(
     () => loop {
-      page = page_of(state, Fleet(state.owned_by("ann")), from, 200)
+      page = page_of(state, Fleet(lookups.owned_by(state, "ann")), from, 200)
       listed += page.bulletins.size
       from = page.next else break
     }

@@ -7,6 +7,7 @@ import ./access
 import ./fleet { Fleet }
 import ./hardware { FittedMachine }
 import ./labels { Code, Serial }
+import ./lookups
 import ./paging { Paging }
 import ./state { database, RemedyRecord, State }
 import ./status { is_open }
@@ -40,7 +41,7 @@ data NewRemedy is Json { bulletin: Int }
 fn record(caller: Staff<Text>, request: Request, serial: Serial, new: NewRemedy) -> Response {
   database.write(request, caller, (state, tx) => {
     access.permit(tx.role, :keep_remedies)
-    machine = state.fitted(serial, error.found(state.machines.get(serial)))
+    machine = lookups.fitted_machine(state, serial, error.found(state.machines.get(serial)))
     remedy = RemedyRecord {
       bulletin: new.bulletin,
       model: machine.model,
@@ -49,7 +50,7 @@ fn record(caller: Staff<Text>, request: Request, serial: Serial, new: NewRemedy)
       at: tx.now,
     }
 
-    number = state.last_remedy(serial) + 1
+    number = lookups.last_remedy(state, serial) + 1
     state.remedies.insert((serial, number), remedy)
     Created(describe(serial, number, remedy)).respond()
   })

@@ -2,12 +2,10 @@
 // follows are in state_rules.stet.
 part indexes, state_rules
 
-import error
 import server/saved_state { Tx }
 import server/store
 import ./changes
-import ./fleet { are_in_order }
-import ./hardware { FittedMachine, FittedPart, NewPart, Part }
+import ./hardware { Part }
 import ./labels { Code, Serial }
 import ./reading_proofs { comes_after }
 import ./replacements { has_all_replaced }
@@ -88,184 +86,3 @@ pub type State {
 pub State is store.Tables
 
 pub const database = saved_state.Database<State>.new()
-
-// `fitted` has all the parts that are now recorded in the machine, and no others.
-pub spec fn is_fitted_as(
-  state: State,
-  serial: Serial,
-  machine: Machine,
-  fitted: FittedMachine,
-) -> Bool {
-  fitted.serial == serial
-    and fitted.model == machine.model
-    and (every one in fitted.parts {
-      state.parts.row(one.part.id) is some(record)
-        and record.machine == some(serial)
-        and record.kind == one.part.kind
-        and record.batch == one.part.batch
-        and record.fitted_after == one.fitted_after
-    })
-    and (every id: Code {
-      if state.parts.row(id) is some(record) and record.machine == some(serial) {
-        any one in fitted.parts { one.part.id == id }
-      }
-    })
-}
-
-pub fn State.parts_in(self, serial: Serial) -> List<(Code, PartRecord)> {
-  claim are_its_parts(self, serial, result)
-
-  @parts.all_with_key(it => it.machine, serial).to_list()
-}
-
-pub fn State.fitted(self, serial: Serial, machine: Machine) -> FittedMachine {
-  claim is_fitted_as(self, serial, machine, result)
-
-  parts = @parts_in(serial).map(((id, record)) => FittedPart {
-    part: record.as_part(id),
-    fitted_after: record.fitted_after,
-  })
-
-  FittedMachine { serial, model: machine.model, parts }
-}
-
-spec fn are_its_parts(state: State, serial: Serial, rows: [(Code, PartRecord)]) -> Bool {
-  (every (id, part) in rows {
-    state.parts.row(id) == some(part) and part.machine == some(serial)
-  })
-    and (every id: Code {
-      if state.parts.row(id)?.machine == some(serial) {
-        any row in rows { row.0 == id }
-      }
-    })
-}
-
-pub fn State.owned_by(self, owner: Str) -> List<FittedMachine> {
-  claim every fitted in result {
-    @machines.row(fitted.serial) is some(machine)
-      and machine.owner is some(id)
-      and id == owner
-      and is_fitted_as(self, fitted.serial, machine, fitted)
-  }
-
-  claim every serial: Serial {
-    if @machines.row(serial) is some(machine) and machine.owner is some(id) and id == owner {
-      any fitted in result { fitted.serial == serial }
-    }
-  }
-
-  claim result.all_distinct(fitted => fitted.serial)
-  claim are_in_order(result)
-
-  owned = @machines.all_with_key(it => it.owner, owner).to_list()
-  prove every i in 0..owned.size {
-    every j in 0..i { owned[j].0 < owned[i].0 }
-  }
-
-  owned.map(((serial, machine)) => @fitted(serial, machine))
-}
-
-// Up to `count` machines, from `first` on.
-pub fn State.fitted_from(self, first: Serial, count: Int) -> List<FittedMachine> {
-  claim every fitted in result {
-    @machines.row(fitted.serial) is some(machine)
-      and is_fitted_as(self, fitted.serial, machine, fitted)
-  }
-
-  claim result.all_distinct(fitted => fitted.serial)
-  claim are_in_order(result)
-
-  rows = @machines.all().from(first).limit(count).to_list()
-  prove every i in 0..rows.size {
-    every j in 0..i { rows[j].0 < rows[i].0 }
-  }
-
-  rows.map(((serial, machine)) => @fitted(serial, machine))
-}
-
-// The number of the machine's latest remedy, or 0 if it has had none.
-pub fn State.last_remedy(self, serial: Serial) -> Int {
-  claim every number: Int {
-    if @remedies.row((serial, number)) is not none { number <= result }
-  }
-
-  for row in @remedies.all().under(serial).reversed() { return row.key().1 }
-  0
-}
-
-pub fn State.new_edition(edit self) -> Int {
-  @edition += 1
-  @stamp_edition()
-  @edition
-}
-
-pub fn State.is_stamped(self) -> Bool { @stamps.has(@edition) }
-
-pub fn State.stamp_edition(edit self) {
-  if not @is_stamped() { @stamps.insert(@edition, Random.bytes(16)) }
-}
-
-// Registers new parts, in a machine or as spares.
-pub fn State.add_parts(edit self, new: [NewPart], machine: Serial?) {
-  claim identical(self, State { ..old self, parts: @parts })
-  claim only_adds_parts(old self, self, machine)
-  claim if succeeds { adds_just(old self, self, new, machine) }
-
-  // It's refused only if an id is taken, or is given twice.
-  claim succeeds == are_new(old self, new)
-
-  for part in new {
-    if @parts.has(part.id) {
-      fail error.conflict("A part with that id is already registered.", code: "part_taken")
-    }
-
-    @parts.insert(part.id, PartRecord { kind: part.kind, batch: part.batch, machine })
-  }
-}
-
-spec fn only_adds_parts(before: State, after: State, machine: Serial?) -> Bool {
-  every id: Code {
-    after.parts.row(id) == before.parts.row(id)
-      or (before.parts.row(id) is none
-        and after.parts.row(id) is some(added)
-        and added.machine == machine)
-  }
-}
-
-// Each of the parts is saved with its own kind and batch, and no other row changes.
-spec fn adds_just(before: State, after: State, parts: [Part], machine: Serial?) -> Bool {
-  (every part in parts {
-    after.parts.row(part.id) == some(PartRecord { kind: part.kind, batch: part.batch, machine })
-  })
-    and (every id: Code {
-      after.parts.row(id) == before.parts.row(id) or any part in parts { part.id == id }
-    })
-}
-
-spec fn are_new(state: State, parts: [Part]) -> Bool {
-  every i in 0..parts.size {
-    state.parts.row(parts[i].id) is none and every j in 0..i { parts[j].id != parts[i].id }
-  }
-}
-
-// A member's machines stay in the register after they leave, with no owner. The library calls this
-// as that member.
-pub fn State.remove_member(edit self, edit tx: Tx, _member_id: Str) {
-  claim identical(self, State { ..old self, machines: @machines })
-  claim only_disowns(old self, self, tx.user_id)
-
-  for serial in @machines.all_with_key(it => it.owner, tx.user_id).keys() {
-    invariant only_disowns(old self, self, tx.user_id)
-
-    _ = @machines.update(serial, machine => { machine.owner = none })
-  }
-}
-
-spec fn only_disowns(before: State, after: State, member: Text) -> Bool {
-  every serial: Serial {
-    after.machines.row(serial) == before.machines.row(serial)
-      or (before.machines.row(serial) is some(was)
-        and was.owner == some(member)
-        and after.machines.row(serial) == some(Machine { ..was, owner: none }))
-  }
-}

@@ -1,6 +1,7 @@
 // These tests break each rule in `State.rules` on purpose. The routes never do, so nothing else
 // would notice if a rule were weakened or removed.
 import ./access { Role }
+import ./editions
 import ./samples { bulletin, code, serial }
 
 fn is_allowed(role: Role, make_edit: fn(edit State)) -> Bool {
@@ -11,7 +12,7 @@ fn is_allowed(role: Role, make_edit: fn(edit State)) -> Bool {
 // the part P1, and Bo owns SN-2. P0 is a spare. SN-0 has two remedies, and the second is undone.
 fn broken_rule(role: Role, make_edit: fn(edit State)) -> Text? {
   var before = State {}
-  before.stamp_edition()
+  editions.stamp_edition(edit before)
   own(edit before, 0, none)
   own(edit before, 1, "ann")
   own(edit before, 2, "bo")
@@ -76,14 +77,6 @@ test "a machine is never removed" {
 test "a member owns at most 10,000 machines" {
   expect is_allowed(:registrar, state => for n in 2..=10_000 { own(edit state, n, "ann") })
   expect not is_allowed(:registrar, state => for n in 2..=10_001 { own(edit state, n, "ann") })
-}
-
-test "a removed member's machines have no owner, and other members keep theirs" {
-  var state = State {}, tx = saved_state.fake_tx("ann", Moment.epoch())
-  own(edit state, 1, "ann")
-  own(edit state, 2, "bo")
-  state.remove_member(edit tx, "ann")
-  expect state.machines.all().values().map(machine => machine.owner else "") == ["", "bo"]
 }
 
 test "a part is never removed" {
@@ -184,7 +177,7 @@ test "only a shop records a swap, and it's never changed" {
 }
 
 fn issue(edit state: State, number: Int, take issued: Bulletin) {
-  edition = state.new_edition()
+  edition = editions.new_edition(edit state)
   state.bulletins.put(number, Bulletin { ..issued, edition })
 }
 
@@ -211,7 +204,7 @@ test "a bulletin is published or withdrawn only in a new edition" {
   (edition, latest) = (each(0..=2), each(0..=1))
   expect (edition == 1 and latest == 1) == is_allowed(:engineer, state => {
     state.edition = latest
-    state.stamp_edition()
+    editions.stamp_edition(edit state)
     state.bulletins.put(number, Bulletin { ..changed, edition })
   })
 
@@ -219,7 +212,7 @@ test "a bulletin is published or withdrawn only in a new edition" {
 }
 
 test "a new edition has a stamp, and no stamp is ever changed" {
-  expect is_allowed(:engineer, state => { _ = state.new_edition() })
+  expect is_allowed(:engineer, state => { _ = editions.new_edition(edit state) })
   expect not is_allowed(:engineer, state => { state.edition = 1 })
   expect not is_allowed(:engineer, state => state.stamps.put(0, [7]))
   expect not is_allowed(:engineer, state => state.stamps.remove(0))

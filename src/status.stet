@@ -4,9 +4,10 @@ import ./coverage { InForce, is_in_force, targets_of }
 import ./fleet { Fleet }
 import ./hardware { FittedMachine, FittedPart, has_part, Part }
 import ./labels { Code }
+import ./lookups { is_fitted_as }
 import ./reasons { is_suspect }
 import ./replacements { descends }
-import ./state { is_fitted_as, Machine, State }
+import ./state { Machine, State }
 import ./suspects { are_suspects, is_suspect_for }
 
 pub type Status = open | done

@@ -5,6 +5,7 @@ import server/http { Created, Reply, Request, Response, SignedIn, Staff }
 import server/verbs { Verbs }
 import ./access
 import ./labels { Code, Serial }
+import ./lookups
 import ./paging { Paging }
 import ./state { database, State, Swap }
 
@@ -102,7 +103,12 @@ fn move_part(edit state: State, id: Code, source: Serial?, destination: Serial?)
   var part = state.parts.get(id) else return false
   if part.machine != source { return false }
   part.machine = destination
-  part.fitted_after = if destination is some(serial) { state.last_remedy(serial) } else { 0 }
+  part.fitted_after = if destination is some(serial) {
+    lookups.last_remedy(state, serial)
+  } else {
+    0
+  }
+
   state.parts.put(id, part)
   true
 }
