@@ -32,12 +32,17 @@ pub fn permit(rank: Int, action: Action) {
   }
 }
 
+// Who claims mean by a customer and by staff. A new member's rank is 0. These don't go by `Role` or
+// `is_staff`, so that a slip in either can't change the claims too.
+pub spec fn ranks_as_customer(caller: SignedIn<Text>) -> Bool { caller.role == 0 }
+spec fn ranks_as_staff(caller: SignedIn<Text>) -> Bool { caller.role > 0 }
+
 // Returns a machine to its owner or to staff. Any other customer gets 404, as if it didn't exist.
 pub fn machine(state: State, caller: SignedIn<Text>, serial: Serial) -> Machine {
-  claim if succeeds { caller.role > 0 or result.owner == some(caller.id) }
+  claim if succeeds { ranks_as_staff(caller) or result.owner == some(caller.id) }
   claim if succeeds { state.machines.row(serial) == some(result) }
   claim if state.machines.row(serial) is some(row)
-      and (caller.role > 0 or row.owner == some(caller.id)) {
+      and (ranks_as_staff(caller) or row.owner == some(caller.id)) {
     succeeds
   }
 
@@ -68,7 +73,7 @@ pub fn swap(state: State, caller: SignedIn<Text>, serial: Serial, take recorded:
 
   // An owner is told of no one else's machine. Without one, the swap names only the parts that went
   // into theirs or came out of it.
-  claim if caller.role == 0 and owns(state, caller.id, serial) {
+  claim if ranks_as_customer(caller) and owns(state, caller.id, serial) {
     names_only_own(state, caller.id, result)
       and (result == recorded or (result.machine == serial and result.donor is none))
   }
@@ -112,10 +117,10 @@ pub fn lookups_hide_other_machines(
   hidden: Serial,
   take changed: Machine,
 ) -> ProofOnly<Bool> fails nothing {
-  claim result
+  claim if ranks_as_customer(caller) { result }
 
   was_theirs = state.machines.get(hidden)?.owner == some(caller.id)
-  if caller.role != 0 or was_theirs or changed.owner == some(caller.id) { return proof_only(true) }
+  if was_theirs or changed.owner == some(caller.id) { return proof_only(true) }
 
   before = look_up(state, caller, asked)
   state.machines.put(hidden, changed)

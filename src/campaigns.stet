@@ -24,34 +24,34 @@ pub fn add_routes(edit router: http.Router<Text>) {
 
 data Followed { affected: Flat<Affected>, status: Status }
 
-const max_batch_size = 1_000
+const max_chunk_size = 1_000
 
-// Judges machines that are asked about once each, in order. It does so a batch at a time, since
-// each of a bulletin's targets costs about as much for a batch as for one machine. Batches grow,
+// Judges machines that are asked about once each, in order. It does so a chunk at a time, since
+// each of a bulletin's targets costs about as much for a chunk as for one machine. Chunks grow,
 // for a page that has to go past many machines.
 type Campaign {
   number: Int,
-  batch_size: Int,
-  batch: Map<Serial, Followed> = Map(),
-  batch_end: Serial? = none,
+  chunk_size: Int,
+  chunk: Map<Serial, Followed> = Map(),
+  chunk_end: Serial? = none,
 }
 
-fn Campaign.new(state: State, number: Int, batch_size: Int) -> Campaign {
+fn Campaign.new(state: State, number: Int, chunk_size: Int) -> Campaign {
   if not state.bulletins.has(number) { fail error.not_found() }
-  Campaign { number, batch_size }
+  Campaign { number, chunk_size }
 }
 
 // Returns none if the bulletin isn't in force for the machine.
 fn Campaign.follow(edit self, state: State, serial: Serial) -> Followed? {
-  is_judged = @batch_end is some(end) and serial <= end
+  is_judged = @chunk_end is some(end) and serial <= end
   if not is_judged {
-    machines = lookups.fitted_from(state, serial, @batch_size)
-    @batch = judge(state, @number, Fleet(machines))
-    @batch_end = machines.last()?.serial
-    @batch_size = min(@batch_size + @batch_size.ceil_div(4), max_batch_size)
+    machines = lookups.fitted_from(state, serial, @chunk_size)
+    @chunk = judge(state, @number, Fleet(machines))
+    @chunk_end = machines.last()?.serial
+    @chunk_size = min(@chunk_size + @chunk_size.ceil_div(4), max_chunk_size)
   }
 
-  @batch.swap_remove(serial)
+  @chunk.swap_remove(serial)
 }
 
 fn judge(state: State, number: Int, fleet: Fleet) -> Map<Serial, Followed> {
@@ -70,24 +70,24 @@ fn judge(state: State, number: Int, fleet: Fleet) -> Map<Serial, Followed> {
   standings = status.standings(state, number, fleet)
   targets = coverage.targets_in(state, number, fleet)
   hits = fleet.hits(targets)
-  var batch = Map<Serial, Followed>()
+  var judged = Map<Serial, Followed>()
   for done, standing in standings {
-    invariant every i in 0..done { batch.has(standings[i].machine.serial) }
+    invariant every i in 0..done { judged.has(standings[i].machine.serial) }
     invariant every serial: Serial {
-      if batch.get(serial) is some(followed) {
+      if judged.get(serial) is some(followed) {
         followed.affected.value.serial == serial and any i in 0..done {
           standings[i].machine.serial == serial and standings[i].status == followed.status
         }
       }
     }
 
-    batch[standing.machine.serial] = Followed {
+    judged[standing.machine.serial] = Followed {
       affected: Flat(affected_by(standing.machine, hits[standing.at])),
       status: standing.status,
     }
   }
 
-  batch
+  judged
 }
 
 data Filter { status: Status? }
@@ -105,7 +105,7 @@ fn list(
 ) -> MachinesResponse {
   database.read(request, state => {
     // A page looks at one machine past its end.
-    var campaign = Campaign(state, number, batch_size: wanted.limit + 1)
+    var campaign = Campaign(state, number, chunk_size: wanted.limit + 1)
     page = state.machines.all().page(wanted.from, wanted.limit, (serial, _) => {
       followed = try campaign.follow(state, serial)
       if filter.status is none or filter.status == some(followed.status) { followed } else { none }
@@ -119,7 +119,7 @@ data Progress is Json { open: Int = 0, done: Int = 0 }
 
 fn show_progress(_: Staff<Text>, request: Request, number: Int) -> Progress {
   database.read(request, state => {
-    var campaign = Campaign(state, number, batch_size: max_batch_size), progress = Progress {}
+    var campaign = Campaign(state, number, chunk_size: max_chunk_size), progress = Progress {}
     for row in state.machines.all() {
       match (campaign.follow(state, row.key()) else continue).status {
         :open => progress.open += 1

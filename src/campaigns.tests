@@ -108,11 +108,11 @@ test "a campaign's pages are filled past other machines, whatever their limit" w
   })
 }
 
-// A campaign's counts of open and done machines. Ten machines are a hundredth of a batch, so this
+// A campaign's counts of open and done machines. Ten machines are a hundredth of a chunk, so this
 // fails if it takes much of a hundredth of a request's memory.
 fn cheap_counts(state: State, number: Int) -> (Int, Int) {
   statuses = tasks.isolated(tasks.Limits { cpu: :total(30ms), memory: 1 << 20 }, () => {
-    var campaign = Campaign(state, number, batch_size: max_batch_size)
+    var campaign = Campaign(state, number, chunk_size: max_chunk_size)
     state.machines.all().keys().filter_map(serial => campaign.follow(state, serial)?.status)
   })
 

@@ -110,7 +110,8 @@ pub fn Fleet.hit_by(self, target: Target) -> [Int] {
   members[start..end]
 }
 
-// A campaign's batch spans few serial numbers, so this rules out most ranges without a search.
+// A campaign's chunk of machines spans few serial numbers, so this rules out most ranges without a
+// search.
 fn Fleet.lies_outside(self, range: SerialRange) -> Bool {
   first = @machines.first() else return true
   last = @machines[@machines.size - 1]

@@ -43,7 +43,7 @@ pub fn affected_by(machine: FittedMachine, hits: [read Target]) -> Affected {
     if hits == hitting(machine, targets) { names(result, machine, targets) }
   }
 
-  matched = reason_for(machine, hits) else panic("a target hits the machine")
+  matched = reason_for(machine, hits)
   Affected { serial: machine.serial, model: machine.model, reason: matched.in_words(), matched }
 }
 

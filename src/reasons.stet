@@ -9,16 +9,12 @@ import ./targets { hitting, is_from, is_hit, is_in_range, SerialRange, Target }
 pub data Reason { model: Code?, serials: SerialRange?, parts: List<Part> }
 pub Reason is Json
 
-// `hits` is those of a bulletin's targets that hit the machine. Returns none if there are none.
-pub fn reason_for(machine: FittedMachine, hits: [read Target]) -> Reason? {
-  claim (result is none) == hits.is_empty()
+// `hits` is those of a bulletin's targets that hit the machine.
+pub fn reason_for(machine: FittedMachine, hits: [read Target]) -> Reason {
+  proved require not hits.is_empty()
   claim every targets: List<Target> {
-    if result is some(reason) and hits == hitting(machine, targets) {
-      explains(reason, machine, targets)
-    }
+    if hits == hitting(machine, targets) { explains(result, machine, targets) }
   }
-
-  if hits.is_empty() { return none }
 
   Reason {
     model: hits.first_where(target => target.model is not none)?.model,

@@ -5,7 +5,8 @@ fn words(targets: Str) -> Text {
   fitted =
     machine("SN-10", "ARIA", [("P1", "FAN", "B1"), ("P2", "FAN", "B1"), ("P3", "DISK", "B2")])
   decoded = json.decode<List<Target>>(targets)
-  reason_for(fitted, Fleet([fitted]).hits(decoded)[0])?.in_words() else "none"
+  hits = Fleet([fitted]).hits(decoded)[0]
+  if hits.is_empty() { "none" } else { reason_for(fitted, hits).in_words() }
 }
 
 expect words(`[{"model":"BRIO"}]`) == "none"

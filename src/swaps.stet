@@ -139,7 +139,7 @@ fn owners_page(
   proved require access.owns(state, caller.id, serial)
 
   // No page names a machine that isn't the customer's.
-  claim if caller.role == 0 {
+  claim if access.ranks_as_customer(caller) {
     every swap in result.swaps {
       access.owns(state, caller.id, swap.machine)
         and if swap.donor is some(donor) { access.owns(state, caller.id, donor) }
