@@ -57,15 +57,12 @@ These are the ones that neither SPEC.md nor README.md gives.
   becomes a spare. A swap takes effect when it's recorded, and a wrong one is put right by another.
 - A replacement that's done still ends the older bulletin. A remedy counts only for its own bulletin,
   and counts again if that one comes back.
-- A withdrawn bulletin's own targets make no part suspect for its replacement's remedy, though those
-  of the bulletins that it replaced still do.
 - A remedy gets 409 `not_in_force` if its bulletin doesn't exist or isn't in force for the machine,
   and otherwise 409 `already_done` if it's done. An undone remedy keeps its number, and undoing it
   again changes nothing.
 
 **Pages**
-- A reading of `/my/bulletins` or `/machines/:serial/bulletins` is a first page and the pages that
-  `next` leads to. It doesn't expire, and a later page gets 409 `list_changed` only in these cases:
+- A reading doesn't expire. A later page gets 409 `list_changed` in just these cases:
   - The list's machines, their models or their parts aren't as they were at the first page, which
     includes a `next` from a list of other machines.
   - A bulletin that covers one of those machines has been published or withdrawn since.
