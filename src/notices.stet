@@ -68,11 +68,8 @@ fn list_for_machine(
   wanted: Paging,
 ) -> Response {
   database.read(request, state => {
-    notices(
-      state,
-      Fleet([lookups.fitted_machine(state, serial, access.machine(state, caller, serial))]),
-      wanted,
-    )
+    machine = lookups.fitted_machine(state, serial, access.machine(state, caller, serial))
+    notices(state, Fleet([machine]), wanted)
   })
 }
 
