@@ -5,15 +5,17 @@ import ./people { People }
 import ./scenes { hire, logged_in, with_server }
 import ./workshop
 
-// Registers SN-1 with the part P1, SN-2 with P2, and the spare P3.
-fn set_up() -> People {
-  people = People()
-  for n in 1..=2 {
-    people.register("SN-{n}", "ARIA", parts: [("P{n}", "FAN", "B{n}")])
+// Registers SN-1 with the part P1, SN-2 with P2, and the spare P3. Returns a shop. This does
+// without People, since a simulation tries fewer orders and faults when its scene is longer.
+fn set_up() -> TestClient {
+  (rita, sam) = (hire("rita", "registrar"), hire("sam", "shop"))
+  machine = `{"serial":"SN-#","model":"ARIA","parts":[{"id":"P#","kind":"FAN","batch":"B#"}]}`
+  for n in ["1", "2"] {
+    expect rita.post("/machines", machine.replace("#", n)).status() == 201
   }
 
-  people.add_spare("P3", "FAN", "B3")
-  people
+  expect sam.post("/parts", `{"id":"P3","kind":"FAN","batch":"B3"}`).status() == 201
+  sam
 }
 
 fn places(shop: TestClient) -> List<Text> {
@@ -22,9 +24,9 @@ fn places(shop: TestClient) -> List<Text> {
 
 test "a swap moves a part out of its donor, and is in both machines' history" with scenarios {
   with_server(() => {
-    People { engineer, shop: sam, .. } = set_up()
+    sam = set_up()
     swap = `{"removed":"P2","installed":"P1","donor":"SN-1"}`
-    expect engineer.post("/machines/SN-2/swaps", swap).status() == 403
+    expect hire("eve", "engineer").post("/machines/SN-2/swaps", swap).status() == 403
     expect sam.post("/machines/SN-9/swaps", swap).status() == 404
     expect sam.post("/machines/SN-2/swaps", swap).status() == 201
     expect places(sam) == ["SN-2", "null", "null"]
@@ -40,7 +42,7 @@ test "a swap moves a part out of its donor, and is in both machines' history" wi
 
 test "a swap that doesn't match the records changes nothing" with scenarios {
   with_server(() => {
-    sam = set_up().shop
+    sam = set_up()
     for (swap, status) in [
       (`{}`, 400),
       (`{"removed":"P1","installed":"p1"}`, 400),
@@ -79,7 +81,7 @@ test "a machine that has 100 parts takes another only in exchange" with scenario
 
 test "when two shops install the same spare at once, only one succeeds" with scenarios {
   with_server(() => {
-    shops = [set_up().shop, hire("sue", "shop")]
+    shops = [set_up(), hire("sue", "shop")]
     statuses = simulate(only: [], () => tasks.map_index(2, i => {
       shops[i].post("/machines/SN-{i + 1}/swaps", `{"installed":"P3"}`).status()
     }))
@@ -92,7 +94,7 @@ test "when two shops install the same spare at once, only one succeeds" with sce
 test "whatever fails, a swap is saved whole or not at all, and a retry saves it once"
     with scenarios {
   with_server(() => {
-    sam = set_up().shop
+    sam = set_up()
     keyed = sam.with_header("idempotency-key", "k")
     swap = `{"removed":"P2","installed":"P1","donor":"SN-1"}`
     reply = simulate(() => keyed.post("/machines/SN-2/swaps", swap))
